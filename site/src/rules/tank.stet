@@ -1,0 +1,80 @@
+// One aquarium, and the water in it.
+//
+// Shelves, rims and hose ends are placed in notches. Surfaces are measured in sixths of a notch
+// above the shop's floor, so that a cup raises a tank of any width by a whole number.
+
+pub const sixths_per_notch = 6
+
+pub type Notches = Int where 0 <= it <= 12
+pub type Cups = Int where 0 <= it <= 36
+
+pub table Width | cups_per_notch: Int | sixths_per_cup: Int {
+  narrow        | 1                   | 6
+  medium        | 2                   | 3
+  wide          | 3                   | 2
+}
+
+claim every width: Width {
+  width.cups_per_notch * width.sixths_per_cup == sixths_per_notch
+}
+
+// Who lives in a tank, and how many notches of water they need. A snail can do without any.
+pub table Resident | depth_needed: Int {
+  snail            | 0
+  tetra            | 1
+  goldfish         | 2
+  angelfish        | 3
+}
+
+pub type Tank {
+  pub readonly shelf: Notches,
+  pub readonly height: Notches,
+  pub readonly width: Width,
+  pub readonly resident: Resident,
+  pub readonly cups: Cups,
+}
+  // There is no such value as a tank with a stranded fish, or with water above its rim.
+  claim @cups >= @resident.depth_needed * @width.cups_per_notch
+  claim @cups <= @height * @width.cups_per_notch
+
+// Returns none if that much water would strand the resident or wouldn't fit.
+pub fn Tank.of(
+  shelf: Notches,
+  height: Notches,
+  width: Width,
+  resident: Resident,
+  cups: Int,
+) -> Tank? {
+  per_notch = width.cups_per_notch
+  if cups < resident.depth_needed * per_notch or cups > height * per_notch { return none }
+  Tank { shelf, height, width, resident, cups }
+}
+
+pub fn Tank.is_full(self) -> Bool { @cups == @height * @width.cups_per_notch }
+
+pub fn Tank.can_spare_a_cup(self) -> Bool { @cups > @resident.depth_needed * @width.cups_per_notch }
+
+pub fn Tank.add_cup(edit self) {
+  proved require not @is_full()
+
+  @cups += 1
+}
+
+pub fn Tank.remove_cup(edit self) {
+  proved require @can_spare_a_cup()
+
+  @cups -= 1
+}
+
+// How high a notch of this tank is, in sixths.
+pub fn Tank.elevation(self, notch: Notches) -> Int { (@shelf + notch) * sixths_per_notch }
+
+// How high the water stands, in sixths.
+pub fn Tank.surface(self) -> Int { @elevation(0) + @cups * @width.sixths_per_cup }
+
+// Whether a hose end at this notch is under water. One that's level with the surface isn't.
+pub fn Tank.covers(self, notch: Notches) -> Bool {
+  claim result == (@surface() > @elevation(notch))
+
+  @cups > notch * @width.cups_per_notch
+}
