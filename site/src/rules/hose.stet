@@ -1,0 +1,45 @@
+// One hose, and what it would do between the two tanks that it hangs in.
+import ./tank { Notches, Tank }
+
+pub type Side = first | second
+
+pub table opposite(side: Side) -> Side {
+  :first  => :second
+  :second => :first
+}
+
+// Where a hose end hangs: in which tank, and how many notches above that tank's floor.
+pub data Spot { tank: Size, notch: Notches }
+
+// A hose that isn't filled has sucked air, and carries nothing.
+pub data Hose { first: Spot, second: Spot, is_filled: Bool = false }
+
+pub fn Hose.spot(self, side: Side) -> Spot {
+  if side == :first { @first } else { @second }
+}
+
+// The intake is the end under the higher surface. Between level surfaces, both ends are intakes.
+pub fn Hose.has_uncovered_intake(self, tanks: [Tank]) -> Bool {
+  one = tanks[@first.tank]
+  other = tanks[@second.tank]
+  (one.surface() >= other.surface() and not one.covers(@first.notch))
+    or (other.surface() >= one.surface() and not other.covers(@second.notch))
+}
+
+// The end that would draw in a cup now, or none if the hose is at rest.
+pub fn Hose.drawing_side(self, tanks: [Tank]) -> Side? {
+  if not @is_filled { return none }
+  if runs_downhill(tanks, @first, @second) { return :first }
+  if runs_downhill(tanks, @second, @first) { return :second }
+  none
+}
+
+// A cup runs only if it leaves the upper surface no lower than the outlet, or than the surface that
+// it joins. So water never overshoots and sloshes back.
+fn runs_downhill(tanks: [Tank], intake: Spot, outlet: Spot) -> Bool {
+  source = tanks[intake.tank]
+  sink = tanks[outlet.tank]
+  lowered = source.surface() - source.width.sixths_per_cup
+  raised = sink.surface() + sink.width.sixths_per_cup
+  source.covers(intake.notch) and lowered >= raised and lowered >= sink.elevation(outlet.notch)
+}
