@@ -1,6 +1,6 @@
 // The tanks and their hoses. Only this file can change them, a cup or a hose end at a time.
 import ./hose { Hose, Side, Spot, opposite }
-import ./tank { Tank }
+import ./tank { Notches, Tank, energy, water_above }
 
 // One end of one hose.
 pub data End { hose: Size, side: Side }
@@ -80,6 +80,16 @@ pub fn Shop.run_hose(edit self, index: Size) -> Side? {
   // A stopped hose carries nothing, and running water never starts one again.
   claim if not was.hoses[index].is_filled { identical(self, was) }
   claim only_stops(was.hoses, @hoses)
+  claim has_only_sunk(was, self)
+  claim if succeeds {
+    (result is none) == (was.hoses[index].drawing_side(was.tanks) is none)
+  }
+
+  claim if succeeds and result is not none {
+    energy(@tanks) < energy(was.tanks)
+  } else {
+    identical(self, was)
+  }
 
   side = try @hoses[index].drawing_side(@tanks)
   source = @hoses[index].spot(side).tank
@@ -91,6 +101,15 @@ pub fn Shop.run_hose(edit self, index: Size) -> Side? {
   @tanks[sink].add_cup()
   let_air_in(edit @hoses, @tanks)
   side
+}
+
+// The tanks are the same ones, and above any height there's no more water than there was.
+pub spec fn has_only_sunk(before: Shop, after: Shop) -> Bool {
+  before.tanks.size == after.tanks.size
+    and (every i in 0..before.tanks.size { after.tanks[i].is_built_like(before.tanks[i]) })
+    and (every height: Notches {
+      water_above(after.tanks, height) <= water_above(before.tanks, height)
+    })
 }
 
 // Every hose is where it was, and none has been refilled.

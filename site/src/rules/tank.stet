@@ -78,3 +78,26 @@ pub fn Tank.covers(self, notch: Notches) -> Bool {
 
   @cups > notch * @width.cups_per_notch
 }
+
+pub spec fn Tank.is_built_like(self, other: Tank) -> Bool {
+  @shelf == other.shelf
+    and @height == other.height
+    and @width == other.width
+    and @resident == other.resident
+}
+
+// How many cups stand more than `height` notches above the floor of the shop.
+pub fn water_above(tanks: [Tank], height: Notches) -> Int {
+  tanks.sum(tank => tank.cups_above(height))
+}
+
+fn Tank.cups_above(self, height: Notches) -> Int {
+  max(0, @cups - max(0, height - @shelf) * @width.cups_per_notch)
+}
+
+// The water's potential energy. Each cup that runs uses some up, which is why the shop settles.
+pub spec fn energy(tanks: [Tank]) -> Int {
+  claim result >= 0
+
+  tanks.sum(tank => tank.cups * (tank.elevation(0) + tank.surface()))
+}

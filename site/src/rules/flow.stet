@@ -1,0 +1,61 @@
+// How a move plays out. The water runs in beats until the shop settles.
+import ./hose { Hose, Side }
+import ./shop { Move, Shop, has_only_sunk, only_stops, total_cups }
+import ./tank { energy }
+
+// Gives each hose in turn the chance to carry one cup. For each hose, the result has the end that
+// drew a cup in, or none if it rested.
+pub fn beat(edit shop: Shop) -> List<Side?> {
+  claim total_cups(shop) == total_cups(old shop) and has_only_sunk(old shop, shop)
+  claim only_stops((old shop).hoses, shop.hoses)
+  claim if succeeds {
+    if is_still(result) { is_settled(shop) } else { energy(shop.tanks) < energy((old shop).tanks) }
+  }
+
+  var intakes = List<Side?>()
+  for index in 0..shop.hoses.size {
+    invariant if is_still(intakes) {
+      identical(shop, old shop)
+        and every i in 0..index { shop.hoses[i].drawing_side(shop.tanks) is none }
+    } else {
+      energy(shop.tanks) < energy((old shop).tanks)
+    }
+
+    intakes.push(shop.run_hose(index))
+  }
+
+  intakes
+}
+
+pub fn is_still(intakes: [Side?]) -> Bool { intakes.all(intake => intake is none) }
+
+pub spec fn is_settled(shop: Shop) -> Bool {
+  every hose in shop.hoses { hose.drawing_side(shop.tanks) is none }
+}
+
+// The shop as it settles after a move. If any cup on the way would strand a fish or spill, this
+// fails with the reason, and the caller still has the shop as it was.
+pub fn after(shop: Shop, move: Move) -> Shop {
+  claim terminates
+  claim if succeeds { is_settled(result) }
+  claim if succeeds {
+    total_cups(result) == total_cups(shop) and has_only_sunk(shop, result)
+  }
+
+  // Any other hose stays where it was, and if it had stopped, it stays stopped.
+  claim if succeeds {
+    every i, hose in shop.hoses {
+      i == move.end.hose
+        or result.hoses[i] == hose
+        or result.hoses[i] == Hose { ..hose, is_filled: false }
+    }
+  }
+
+  var next = copy shop
+  next.hang(move)
+  loop {
+    decreases energy(next.tanks)
+
+    if is_still(beat(edit next)) { return next }
+  }
+}
