@@ -1,0 +1,56 @@
+// Finds the shortest way to the marks. The marks are given as the tanks as they should end up.
+import ./flow
+import ./hose { Spot, opposite }
+import ./shop { Move, Shop }
+import ./tank { Tank, water_above }
+
+pub fn meets_marks(shop: Shop, marks: [Tank]) -> Bool { shop.tanks == marks }
+
+// Water never climbs, so this is true once some height has less above it than the marks need.
+// A shop can also be stuck in ways that this doesn't see.
+pub fn has_sunk_too_far(shop: Shop, marks: [Tank]) -> Bool {
+  for height in 1..=12 {
+    if water_above(shop.tanks, height) < water_above(marks, height) { return true }
+  }
+
+  false
+}
+
+// Every place that an end could be hung, though the flow that follows may be refused.
+pub fn possible_moves(shop: Shop) -> List<Move> {
+  var moves = List<Move>()
+  for end in shop.ends() {
+    taken = shop.hoses[end.hose].spot(opposite(end.side)).tank
+    for index, tank in shop.tanks {
+      if index == taken { continue }
+      for notch in 0..tank.height { moves.push(Move { end, to: Spot { tank: index, notch } }) }
+    }
+  }
+
+  moves
+}
+
+data Route { shop: Shop, moves: List<Move> }
+
+// Searches breadth first, and returns none if the marks can't be met within `limit` moves.
+pub fn shortest(start: Shop, marks: [Tank], limit: Int) -> List<Move>? {
+  if meets_marks(start, marks) { return [] }
+
+  var seen = Set<Shop>()
+  var routes: List<Route> = [Route { shop: start, moves: [] }]
+  for length in 1..=limit {
+    var longer = List<Route>()
+    for route in routes {
+      for move in possible_moves(route.shop) {
+        shop = flow.after(route.shop, move) catch _ { continue }
+        if meets_marks(shop, marks) { return route.moves + [move] }
+        if length == limit or has_sunk_too_far(shop, marks) { continue }
+        if seen.add(shop) { longer.push(Route { shop, moves: route.moves + [move] }) }
+      }
+    }
+
+    routes = longer
+  }
+
+  none
+}
