@@ -1,0 +1,133 @@
+// The puzzles that the page offers, and the code that names each one in a link.
+import time { Date }
+import ./puzzle { Puzzle, Recipe, generate }
+
+pub const job_count = 12
+
+pub type JobNumber = Int where 1 <= it <= job_count
+pub type Seed = Int where 0 <= it <= 999_999
+
+// The numbered jobs are seeded like any other puzzle. Their seeds were picked to suit their tips.
+data Job { title: Text, recipe: Recipe, seed: Seed, tip: Text }
+
+const jobs = [
+  Job {
+    title: "Opening time",
+    recipe: Recipe { tanks: 2, hoses: 1, par: 1 },
+    seed: 2,
+    tip: "Drag the hose end in tank B up to the yellow mark. Water runs until the end sucks air.",
+  },
+  Job {
+    title: "On the level",
+    recipe: Recipe { tanks: 2, hoses: 1, par: 1 },
+    seed: 25,
+    tip: "Moving either end refills a hose. Water also stops when the two surfaces are level.",
+  },
+  Job {
+    title: "Two to empty",
+    recipe: Recipe { tanks: 3, hoses: 1, par: 2 },
+    seed: 2,
+    tip: "An end can go in any tank but the one that its other end is in.",
+  },
+  Job {
+    title: "Down the stairs",
+    recipe: Recipe { tanks: 3, hoses: 1, par: 3 },
+    seed: 6,
+    tip: "Water never runs back up, so think before you send it to the bottom shelf.",
+  },
+  Job {
+    title: "Hold it high",
+    recipe: Recipe { tanks: 3, hoses: 1, par: 3 },
+    seed: 3,
+    tip: "Water can't climb out of a hose, so a high outlet stops the flow early.",
+  },
+  Job {
+    title: "Pass it on",
+    recipe: Recipe { tanks: 3, hoses: 2, par: 2 },
+    seed: 3,
+    tip: "A hose that's still filled runs again when the levels change. That makes a chain.",
+  },
+  Job {
+    title: "One long hose",
+    recipe: Recipe { tanks: 4, hoses: 1, par: 4 },
+    seed: 2,
+    tip: "A notch holds one, two or three cups. The dots on each tank's label say how many.",
+  },
+  Job {
+    title: "The lunch rush",
+    recipe: Recipe { tanks: 4, hoses: 2, par: 3 },
+    seed: 6,
+    tip: "Leave one hose filled between two level tanks, and then disturb them with the other.",
+  },
+  Job {
+    title: "Mind the angelfish",
+    recipe: Recipe { tanks: 4, hoses: 2, par: 3 },
+    seed: 8,
+    tip: "An angelfish needs three notches of water, a goldfish two, and tetras one.",
+  },
+  Job {
+    title: "A third hose",
+    recipe: Recipe { tanks: 5, hoses: 3, par: 3 },
+    seed: 5,
+    tip: "Five tanks have to change in three moves, so some move must set off a chain.",
+  },
+  Job {
+    title: "Stocktaking",
+    recipe: Recipe { tanks: 5, hoses: 2, par: 4 },
+    seed: 2,
+    tip: "Work out which tanks have cups to give, and which are low enough to take them.",
+  },
+  Job {
+    title: "Closing time",
+    recipe: Recipe { tanks: 5, hoses: 3, par: 4 },
+    seed: 8,
+    tip: "This one takes everything you know. The cat is watching.",
+  },
+]
+
+pub table ShopSize | label: Str | recipe: Recipe {
+  small            | "Small"    | Recipe { tanks: 3, hoses: 1, par: 3 }
+  medium           | "Medium"   | Recipe { tanks: 4, hoses: 2, par: 3 }
+  large            | "Large"    | Recipe { tanks: 5, hoses: 2, par: 4 }
+}
+
+pub type Choice = job(JobNumber) | daily(Date) | random(ShopSize, Seed)
+
+pub fn Choice.puzzle(self) -> Puzzle {
+  match self {
+    :job(number) => generate(jobs[number - 1].recipe, jobs[number - 1].seed)
+    :daily(date) =>
+      generate(ShopSize.medium.recipe, (Int(date.year) * 100 + date.month) * 100 + date.day)
+    :random(size, seed) => generate(size.recipe, seed)
+  }
+}
+
+pub fn Choice.title(self) -> Text {
+  match self {
+    :job(number) => "{number}. {jobs[number - 1].title}"
+    :daily(date) => "Shop of the day, {date}"
+    :random(size, seed) => "{size.label} shop no. {seed}"
+  }
+}
+
+pub fn Choice.tip(self) -> Text {
+  if self is :job(number) { return jobs[number - 1].tip }
+  "Bring every tank to its yellow mark."
+}
+
+pub fn Choice.code(self) -> Text {
+  match self {
+    :job(number) => "job-{number}"
+    :daily(date) => "day-{date}"
+    :random(size, seed) => "{size.name}-{seed}"
+  }
+}
+
+pub fn Choice.from_code(code: Str) -> Choice? {
+  (kind, some(rest)) = code.cut('-') else return none
+  match kind {
+    "job" => :job(try JobNumber.of(try rest.to_int()))
+    "day" => :daily(try Date.parse(rest))
+    else => :random(try ShopSize.from_name(kind), try Seed.of(try rest.to_int()))
+  }
+}
