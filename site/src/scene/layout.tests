@@ -1,0 +1,36 @@
+import ../rules/catalog { Choice }
+import ../rules/helpers { dry, tank_on }
+
+fn two_tanks() -> Shop {
+  Shop([tank_on(0, 1, width: :wide), tank_on(2, 1)], [dry((0, 1), (1, 2))])
+}
+
+test "tanks are drawn to scale, so level surfaces look level" {
+  layout = Layout(two_tanks(), 1200.0, 600.0)
+  expect (layout.y_at(0, 3.0) - layout.y_at(1, 1.0)).abs() < 0.001
+  expect (layout.tanks[0].width - layout.tanks[1].width * 3.0).abs() < 0.001
+}
+
+test "a point finds the spot and the end that are drawn there, and the wall finds neither" {
+  shop = two_tanks()
+  layout = Layout(shop, each(360.0, 1200.0), 500.0)
+  spot = Spot { tank: each(0..2), notch: each(0..6) }
+  expect layout.spot_at(shop, layout.mouth(0, spot)) == spot
+  for end in shop.ends() {
+    expect layout.end_at(shop, layout.mouth(0, shop.spot(end))) == end
+  }
+
+  corner = Point { x: 1.0, y: 1.0 }
+  expect layout.spot_at(shop, corner) is none and layout.end_at(shop, corner) is none
+}
+
+test "five tanks fit side by side on a small phone" {
+  layout = Layout(Choice.job(10).puzzle().start, 320.0, 360.0)
+  var edge = 0.0
+  for rect in layout.tanks {
+    expect rect.left > edge and rect.width >= 36.0 and rect.top > 0.0
+    edge = rect.right()
+  }
+
+  expect edge < 320.0
+}
