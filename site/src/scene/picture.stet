@@ -4,8 +4,10 @@ import ../rules/shop { Shop }
 import ../rules/tank { Tank }
 import ./aquarium { Aquarium }
 import ./brush { Pen }
+import ./fish
 import ./layout { Layout }
 import ./room
+import ./tubing { Tubing }
 
 // All that one frame shows.
 pub data Picture { layout: Layout, shop: Shop, marks: List<Tank>, seconds: F64 }
@@ -17,8 +19,14 @@ pub fn Picture.draw(self, pen: Pen) {
   for index in 0..@shop.tanks.size {
     aquarium = @aquarium(index)
     aquarium.draw_inside(pen)
+    fish.draw(pen, aquarium)
     aquarium.draw_glass(pen)
     aquarium.draw_mark(pen, @marks[index].cups)
+  }
+
+  for index, hose in @shop.hoses {
+    (first, second) = (@layout.mouth(index, hose.first), @layout.mouth(index, hose.second))
+    Tubing { index, first, second, is_filled: hose.is_filled }.draw(pen, @layout)
   }
 }
 
