@@ -1,7 +1,7 @@
 // Finds the shortest way to the marks. The marks are given as the tanks as they should end up.
 import ./flow
 import ./hose { Spot, opposite }
-import ./shop { Move, Shop }
+import ./shop { Move, Shop, has_only_sunk }
 import ./tank { Tank, water_above }
 
 pub fn meets_marks(shop: Shop, marks: [Tank]) -> Bool { shop.tanks == marks }
@@ -9,11 +9,20 @@ pub fn meets_marks(shop: Shop, marks: [Tank]) -> Bool { shop.tanks == marks }
 // Water never climbs, so this is true once some height has less above it than the marks need.
 // A shop can also be stuck in ways that this doesn't see.
 pub fn has_sunk_too_far(shop: Shop, marks: [Tank]) -> Bool {
+  claim result
+    == any height in 1..=12 { water_above(shop.tanks, height) < water_above(marks, height) }
+
   for height in 1..=12 {
     if water_above(shop.tanks, height) < water_above(marks, height) { return true }
   }
 
   false
+}
+
+// The page never tells someone to give up on a shop that they could still solve.
+pub proof fn sunk_for_good(shop: Shop, later: Shop, marks: [Tank]) {
+  require has_sunk_too_far(shop, marks) and has_only_sunk(shop, later)
+  claim has_sunk_too_far(later, marks) and not meets_marks(later, marks)
 }
 
 // Every place that an end could be hung, though the flow that follows may be refused.

@@ -1,0 +1,54 @@
+// One attempt at a puzzle: the shop as it stands, the count of moves, and the way back.
+import extra/undo
+import ./flow
+import ./puzzle { Puzzle }
+import ./shop { Move, Shop, total_cups }
+import ./solver
+
+pub data Position { shop: Shop, moves: Int = 0 }
+
+pub type Game {
+  pub readonly puzzle: Puzzle,
+  pub readonly now: Position,
+  history: undo.History<Position>,
+}
+
+pub fn Game.new(take puzzle: Puzzle) -> Game {
+  Game { now: Position { shop: puzzle.start }, puzzle, history: undo.History<Position>.new() }
+}
+
+pub fn Game.is_solved(self) -> Bool { solver.meets_marks(@now.shop, @puzzle.marks) }
+pub fn Game.is_lost(self) -> Bool { solver.has_sunk_too_far(@now.shop, @puzzle.marks) }
+
+// Returns false, and counts no move, if the shop would end up just as it is.
+pub fn Game.play(edit self, move: Move) -> Bool {
+  claim if fails or not result {
+    identical(self, old self)
+  } else {
+    @now.moves == old @now.moves + 1
+  }
+
+  claim total_cups(@now.shop) == total_cups(old @now.shop)
+
+  shop = flow.after(@now.shop, move)
+  if shop == @now.shop { return false }
+  @step_to(Position { shop, moves: @now.moves + 1 })
+  true
+}
+
+// Starting over is a step like any other, so it can be undone.
+pub fn Game.restart(edit self) {
+  if @now.moves > 0 { @step_to(Position { shop: @puzzle.start }) }
+}
+
+fn Game.step_to(edit self, take next: Position) { @history.record(replace(edit @now, next)) }
+
+pub fn Game.can_undo(self) -> Bool { @history.can_undo() }
+pub fn Game.can_redo(self) -> Bool { @history.can_redo() }
+pub fn Game.undo(edit self) { @history.undo(edit @now) }
+pub fn Game.redo(edit self) { @history.redo(edit @now) }
+
+// A solved puzzle earns three stars at par, two within two moves of it, and otherwise one.
+pub fn stars(moves: Int, par: Int) -> Int {
+  if moves <= par { 3 } else if moves <= par + 2 { 2 } else { 1 }
+}

@@ -1,0 +1,31 @@
+import ./catalog { Choice }
+import ./helpers { move_of }
+import ./shop { Refusal }
+
+// In the first job, tank 1 has a goldfish, and has to drain from notch 4 to notch 2.
+fn first_job() -> Game { Game(Choice.job(1).puzzle()) }
+
+test "a refused move isn't counted, and nor is one that changes nothing" {
+  var game = first_job()
+  expect game.play(move_of(0, :first, 1, 0)) fails Refusal.strands(1)
+  expect game.now.moves == 0 and not game.can_undo()
+  expect game.play(move_of(0, :first, 1, 3))
+  expect not game.play(move_of(0, :first, 1, 3))
+  expect game.now.moves == 1 and not game.is_solved()
+}
+
+test "undo and redo bring back the water and the count, even across a restart" {
+  var game = first_job()
+  _ = game.play(move_of(0, :first, 1, 3))
+  _ = game.play(move_of(0, :first, 1, 2))
+  game.restart()
+  expect game.now.shop.levels() == [2, 8] and game.now.moves == 0
+  game.undo()
+  expect game.is_solved() and game.now.moves == 2
+  game.undo()
+  expect game.now.shop.levels() == [4, 6] and game.now.moves == 1
+  game.redo()
+  expect game.is_solved()
+}
+
+expect [3, 4, 5, 6].map(moves => stars(moves, 3)) == [3, 2, 2, 1]
