@@ -21,3 +21,7 @@ h1 {
   letter-spacing: 0.12em;
   text-transform: uppercase;
 }
+
+.score { display: flex; gap: 18px; margin: 0 14px 0 0; text-align: center }
+.score dt { color: #7fc9cf; font-size: 0.7rem; letter-spacing: 0.08em; text-transform: uppercase }
+.score dd { margin: 0; color: #fff3d1; font-size: 1.4rem; font-weight: 700; line-height: 1.15 }

@@ -1,3 +1,4 @@
+import ./counter { Counter }
 import ./play
 import ./stage { Stage }
 
@@ -8,7 +9,12 @@ view Page() {
         <h1>"Siphons in the Fish Shop"</h1>
         <h2>{play.choice.title()}</h2>
       </hgroup>
+      <dl class="score">
+        <div class="moves"><dt>"Moves"</dt><dd>{play.game.now.moves}</dd></div>
+        <div class="par"><dt>"Par"</dt><dd>{play.game.puzzle.par()}</dd></div>
+      </dl>
     </header>
     <Stage></Stage>
+    <Counter/>
   </main>
 }

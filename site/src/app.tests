@@ -1,4 +1,5 @@
 import test_tabs { css, open_tab }
+import ./player { open_puzzle }
 
 with test_tabs
 
@@ -15,4 +16,25 @@ test "a link opens the puzzle that it names, and a broken one opens the first jo
   expect tab.texts(css(".cups")) == ["11 → 4", "5 → 9", "6 → 10", "8 → 7"]
   tab.visit("/?puzzle=job-99")
   expect tab.texts(css("h2")) == ["1. Opening time"]
+}
+
+test "undo, redo and restart move through the game" {
+  player = open_puzzle("job-1")
+  player.drag((1, 1), (1, 3))
+  player.tab.click("Undo")
+  expect player.cups() == ["2 → 6", "8 → 4"] and player.moves() == "0"
+  player.tab.click("Redo")
+  expect player.cups() == ["4 → 6", "6 → 4"] and player.moves() == "1"
+  player.tab.click("Restart")
+  expect player.cups() == ["2 → 6", "8 → 4"] and player.tab.is_disabled("Restart")
+}
+
+test "the page says when too much water has run down, until that's undone" {
+  player = open_puzzle("job-5")
+  player.drag((0, 4), (1, 0))
+  player.drag((2, 4), (2, 0))
+  expect player.cups() == ["2 → 3", "6 → 4", "0 → 1"]
+  expect player.message() == "Too much water has run downhill to reach the marks. Undo a move."
+  player.tab.click("Undo")
+  expect player.message().starts_with("Water can't climb")
 }

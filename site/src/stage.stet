@@ -1,18 +1,31 @@
 // The canvas, and the labels that hang on its shelves.
 import browser
+import ./hand
 import ./play
-import ./scene/layout { Layout }
+import ./rules/shop { End }
+import ./scene/layout { Layout, Point }
 import ./scene/picture { Picture }
 import ./words
 
 var size = (960.0, 540.0)
-live layout = Layout(play.puzzle.start, @size.0, @size.1)
+live layout = Layout(play.game.puzzle.start, @size.0, @size.1)
 
 pub view Stage(children: view()) {
+  var is_over_end = false
+
   <div class="stage">
     <canvas
       role="img"
       aria-label="Shelves of aquariums, joined by hoses"
+      class.can-grab={@is_over_end and not play.game.is_solved()}
+      class.holding={hand.grip is not none}
+      on.pointerdown={hand.pointer_down(event, @layout)}
+      on.pointermove={
+        @is_over_end = @layout.end_at(play.shop, Point { x: event.x, y: event.y }) is not none
+        hand.pointer_move(event, @layout)
+      }
+      on.pointerup={hand.pointer_up(event)}
+      on.pointercancel={hand.put_back()}
       on.mount={await animate(element)}
     ></canvas>
     <ul aria-label="Tanks">
@@ -25,7 +38,7 @@ pub view Stage(children: view()) {
 view TankLabel(index: Int) {
   tank = play.shown.tanks.get(index) else return
   rect = @layout.tanks[index]
-  marked = play.puzzle.marks[index].cups
+  marked = play.game.puzzle.marks[index].cups
   per_notch = tank.width.cups_per_notch
 
   <li
@@ -49,15 +62,37 @@ view TankLabel(index: Int) {
 
 fn animate(canvas: HTMLCanvasElement) {
   pen = canvas.get_context("2d") else return
+  var mouths = Map<End, Point>()
+  var last_frame = 0.0
   loop {
     now = await Window.next_frame()
     fit(canvas, pen)
-    Picture {
-      layout: @layout,
-      shop: play.shown,
-      marks: play.puzzle.marks,
-      seconds: now / 1000.0,
-    }.draw(pen)
+    glide(edit mouths, now - last_frame)
+    last_frame = now
+    picture_at(now / 1000.0, mouths).draw(pen)
+  }
+}
+
+fn picture_at(seconds: F64, mouths: Map<End, Point>) -> Picture {
+  Picture { layout: @layout, shop: play.shown, marks: play.game.puzzle.marks, mouths, seconds }
+}
+
+// Moves each hose's mouth part of the way to where it belongs.
+fn glide(edit mouths: Map<End, Point>, milliseconds: F64) {
+  share = 1.0 - (-milliseconds / 45.0).exp()
+  for end in play.shop.ends() {
+    goal = resting_place(end)
+    mouths[end] = (mouths.get(end) else goal).toward(goal, share)
+  }
+}
+
+fn resting_place(end: End) -> Point {
+  match hand.grip {
+    some(grip) if grip.end == end => match grip.aim {
+      :spot(spot) => @layout.mouth(end.hose, spot)
+      :air(point) => point
+    }
+    else => @layout.mouth(end.hose, play.shop.spot(end))
   }
 }
 

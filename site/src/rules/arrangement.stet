@@ -41,9 +41,9 @@ fn stock(edit rng: Rng, shelf: Notches) -> Tank {
   width = pick(edit rng, [Width.narrow, :medium, :medium, :wide, :wide])
   is_high = shelf >= 3
   resident = if is_high {
-    pick(edit rng, [Resident.snail, :tetra, :tetra, :goldfish, :goldfish, :angelfish])
+    pick(edit rng, [Resident.snail, :tetras, :tetras, :goldfish, :goldfish, :angelfish])
   } else {
-    pick(edit rng, [Resident.snail, :tetra, :tetra, :goldfish])
+    pick(edit rng, [Resident.snail, :tetras, :tetras, :goldfish])
   }
 
   notches = if is_high { height - 1 } else { max(resident.depth_needed, shelf) }

@@ -21,7 +21,7 @@ claim every width: Width {
 // Who lives in a tank, and how many notches of water they need. A snail can do without any.
 pub table Resident | depth_needed: Int {
   snail            | 0
-  tetra            | 1
+  tetras           | 1
   goldfish         | 2
   angelfish        | 3
 }

@@ -7,7 +7,7 @@ test "a tank can't be made too shallow for its fish, or fuller than its rim" {
 }
 
 test "a surface counts the shelf and the tank's width" {
-  tank = Tank { shelf: 2, height: 5, width: :wide, resident: :tetra, cups: 7 }
+  tank = Tank { shelf: 2, height: 5, width: :wide, resident: :tetras, cups: 7 }
   expect tank.surface() == 26
   expect tank.covers(2) and not tank.covers(3)
 }

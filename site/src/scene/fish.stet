@@ -8,7 +8,7 @@ pub fn draw(pen: Pen, home: Aquarium) {
   seed = home.index * 7
   match home.tank.resident {
     :snail => crawl(pen, home, size * 0.6, () => draw_snail(pen))
-    :tetra => {
+    :tetras => {
       for i in 0..=home.tank.width.cups_per_notch {
         swim(pen, home, seed + i, size * 0.55, flick => draw_tetra(pen, flick))
       }

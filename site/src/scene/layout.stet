@@ -6,6 +6,10 @@ pub data Point { x: F64, y: F64 }
 
 pub fn Point.distance_to(self, other: Point) -> F64 { (@x - other.x).hypot(@y - other.y) }
 
+pub fn Point.toward(self, goal: Point, share: F64) -> Point {
+  Point { x: @x + (goal.x - @x) * share, y: @y + (goal.y - @y) * share }
+}
+
 pub data Rect { left: F64, top: F64, width: F64, height: F64 }
 
 pub fn Rect.right(self) -> F64 { @left + @width }

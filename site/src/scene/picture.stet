@@ -1,16 +1,22 @@
 // Draws a whole frame, from back to front.
 import browser
-import ../rules/shop { Shop }
+import ../rules/shop { End, Shop }
 import ../rules/tank { Tank }
 import ./aquarium { Aquarium }
 import ./brush { Pen }
 import ./fish
-import ./layout { Layout }
+import ./layout { Layout, Point }
 import ./room
 import ./tubing { Tubing }
 
 // All that one frame shows.
-pub data Picture { layout: Layout, shop: Shop, marks: List<Tank>, seconds: F64 }
+pub data Picture {
+  layout: Layout,
+  shop: Shop,
+  marks: List<Tank>,
+  mouths: Map<End, Point>,
+  seconds: F64,
+}
 
 pub fn Picture.draw(self, pen: Pen) {
   pen.line_cap = :round
@@ -25,7 +31,8 @@ pub fn Picture.draw(self, pen: Pen) {
   }
 
   for index, hose in @shop.hoses {
-    (first, second) = (@layout.mouth(index, hose.first), @layout.mouth(index, hose.second))
+    first = @mouths[End { hose: index, side: :first }]
+    second = @mouths[End { hose: index, side: :second }]
     Tubing { index, first, second, is_filled: hose.is_filled }.draw(pen, @layout)
   }
 }

@@ -1,0 +1,89 @@
+// The hose end that the player is holding. Nothing in the shop changes until it's let go.
+//
+// An end can be dragged, or picked up with one tap and hung with a second.
+import ./play
+import ./rules/hose { Spot }
+import ./rules/shop { End, Move }
+import ./scene/layout { Layout, Point }
+
+// A press that moves fewer pixels than this is a tap.
+const tap_slop = 7.0
+
+// A held end is either over a spot, or in the air between the tanks.
+pub type Aim = spot(Spot) | air(Point)
+
+pub data Grip { end: End, aim: Aim }
+
+// The pointer that's down. The tap that picks an end up mustn't also let go of it.
+data Press { pointer: Int, origin: Point, lets_go: Bool }
+
+pub var grip: Grip? = none
+var press: Press? = none
+
+// The move that letting go would make.
+pub live move: Move? = match @grip {
+  some(Grip { end, aim: :spot(to) }) => Move { end, to }
+  else => none
+}
+
+pub fn pick_up(end: End) {
+  if play.game.is_solved() { return }
+  play.clear_effects()
+  @grip = Grip { end, aim: :spot(play.shop.spot(end)) }
+}
+
+pub fn put_back() {
+  @grip = none
+  @press = none
+}
+
+pub fn let_go() {
+  if @move is some(move) { play.make(move) }
+  put_back()
+}
+
+pub fn pointer_down(event: PointerEvent, layout: Layout) {
+  if event.button != 0 or is_second_pointer(event) { return }
+  origin = Point { x: event.x, y: event.y }
+  was_holding = @grip is not none
+  if was_holding {
+    aim_at(origin, layout)
+  } else if layout.end_at(play.shop, origin) is some(end) {
+    pick_up(end)
+  }
+
+  if @grip is not none {
+    @press = Press { pointer: event.id, origin, lets_go: was_holding }
+  }
+}
+
+pub fn pointer_move(event: PointerEvent, layout: Layout) {
+  if is_second_pointer(event) { return }
+  point = Point { x: event.x, y: event.y }
+  if edit @press is some(press) {
+    if point.distance_to(press.origin) > tap_slop { press.lets_go = true }
+    if not press.lets_go { return }
+  }
+
+  aim_at(point, layout)
+}
+
+pub fn pointer_up(event: PointerEvent) {
+  if is_second_pointer(event) { return }
+  if @press?.lets_go == true { let_go() }
+  @press = none
+}
+
+fn is_second_pointer(event: PointerEvent) -> Bool {
+  @press is some(press) and press.pointer != event.id
+}
+
+fn aim_at(point: Point, layout: Layout) {
+  if edit @grip is some(grip) {
+    grip.aim = if layout.spot_at(play.shop, point) is some(spot) {
+      :spot(spot)
+    } else {
+      :air(point)
+    }
+  }
+}

@@ -1,0 +1,67 @@
+// Plays the page as a person would, by pointing at places on its canvas.
+import test_tabs { BrowserTab, TestColor, css, open_blank_tab, wait }
+import ./rules/catalog { Choice }
+import ./rules/hose { Spot }
+import ./rules/tank { Notches }
+import ./scene/layout { Layout, Point }
+
+// A tank and a notch.
+pub type Place = (Size, Notches)
+
+pub data Player { tab: BrowserTab, layout: Layout }
+
+pub fn open_puzzle(code: Str, width: Int = 1000, height: Int = 700) -> Player {
+  tab = open_blank_tab()
+  tab.resize(width, height)
+  tab.visit("/?puzzle={code}")
+  tab.set_frame_rate(10)
+  wait(300ms)
+  box = tab.bounding_box(css("canvas"))
+  choice = Choice.from_code(code) else panic("no such puzzle")
+  Player { tab, layout: Layout(choice.puzzle().start, box.width.round(), box.height.round()) }
+}
+
+pub fn Player.mouth(self, hose: Int, place: Place) -> Point {
+  @layout.mouth(hose, Spot { tank: place.0, notch: place.1 })
+}
+
+pub fn Player.point(self, place: Place, hose: Int = 0) {
+  at = @mouth(hose, place)
+  @tab.point_at(css("canvas"), at.x, at.y)
+}
+
+// Drags an end, and goes on holding it.
+pub fn Player.hold(self, from: Place, to: Place, hose: Int = 0) {
+  @point(from, hose: hose)
+  @tab.pointer_down()
+  @point(to, hose: hose)
+}
+
+// Makes a whole move, and waits for the shop to settle.
+pub fn Player.drag(self, from: Place, to: Place, hose: Int = 0) {
+  @hold(from, to, hose: hose)
+  @tab.pointer_up()
+  @settle()
+}
+
+pub fn Player.settle(self) { wait(100ms) }
+
+pub fn Player.touch(self, place: Place, finger: Int = 1) {
+  at = @mouth(0, place)
+  @tab.finger_down(css("canvas"), at.x, at.y, finger: finger)
+}
+
+pub fn Player.slide(self, place: Place, finger: Int = 1) {
+  at = @mouth(0, place)
+  @tab.finger_move(css("canvas"), at.x, at.y, finger: finger)
+}
+
+pub fn Player.cups(self) -> List<Text> { @tab.texts(css(".cups")) }
+pub fn Player.message(self) -> Text { @tab.texts(css(".message"))[0] }
+pub fn Player.moves(self) -> Text { @tab.texts(css(".moves dd"))[0] }
+
+// The canvas's color at some height in a tank, and some share of the way across it.
+pub fn Player.color_in(self, tank: Int, notches: F64, across: F64) -> TestColor {
+  rect = @layout.tanks[tank]
+  @tab.color_at(css("canvas"), rect.left + rect.width * across, @layout.y_at(tank, notches))
+}
