@@ -9,6 +9,7 @@ live message = current_message()
 
 fn current_message() -> Message {
   if hand.grip is not none { return Message { text: "Choose a tank and a depth." } }
+  if play.playback is not none { return Message { text: "The water is running…" } }
   if play.refusal is some(refusal) {
     return Message { text: "Refused! That would {words.harm(refusal, play.shop)}.", tone: :bad }
   }

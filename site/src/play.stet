@@ -2,7 +2,10 @@
 import router
 import ./rules/catalog { Choice }
 import ./rules/game { Game }
+import ./rules/playback { Playback }
 import ./rules/shop { Move, Refusal }
+
+const milliseconds_per_beat = 300.0
 
 pub var choice = Choice.from_code(router.query("puzzle") else "") else Choice.job(1)
 pub var game = Game(@choice.puzzle())
@@ -10,14 +13,38 @@ pub var game = Game(@choice.puzzle())
 // Why the last move that was tried didn't happen.
 pub var refusal: Refusal? = none
 
+// A move takes effect at once, and the picture then catches up.
+pub var playback: Playback? = none
+
 pub live shop = @game.now.shop
-pub live shown = @shop
+pub live shown = @playback?.before else @shop
+pub live is_won = @game.is_solved() and @playback is none
 
 pub fn make(move: Move) {
   clear_effects()
-  _ = @game.play(move) catch reason {
+  before = @shop
+  is_counted = @game.play(move) catch reason {
     @refusal = reason
     return
+  }
+
+  if is_counted { @playback = Playback.of(before, move) }
+}
+
+task run_water {
+  run while @playback is not none
+
+  var last_frame = await Window.next_frame()
+  loop {
+    now = await Window.next_frame()
+    advance((now - last_frame) / milliseconds_per_beat)
+    last_frame = now
+  }
+}
+
+fn advance(beats: F64) {
+  if edit @playback is some(running) {
+    if not running.advance(beats) { @playback = none }
   }
 }
 
@@ -37,4 +64,7 @@ pub fn restart() {
 }
 
 // Ends whatever is still showing from the last move.
-pub fn clear_effects() { @refusal = none }
+pub fn clear_effects() {
+  @refusal = none
+  @playback = none
+}

@@ -1,5 +1,5 @@
 // Plays the page as a person would, by pointing at places on its canvas.
-import test_tabs { BrowserTab, TestColor, css, open_blank_tab, wait }
+import test_tabs { BrowserTab, TestColor, becomes_true, css, open_blank_tab, wait }
 import ./rules/catalog { Choice }
 import ./rules/hose { Spot }
 import ./rules/tank { Notches }
@@ -44,7 +44,10 @@ pub fn Player.drag(self, from: Place, to: Place, hose: Int = 0) {
   @settle()
 }
 
-pub fn Player.settle(self) { wait(100ms) }
+pub fn Player.settle(self) {
+  expect becomes_true(10s, () => @message() != "The water is running…")
+  wait(200ms)
+}
 
 pub fn Player.touch(self, place: Place, finger: Int = 1) {
   at = @mouth(0, place)

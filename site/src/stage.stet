@@ -74,7 +74,14 @@ fn animate(canvas: HTMLCanvasElement) {
 }
 
 fn picture_at(seconds: F64, mouths: Map<End, Point>) -> Picture {
-  Picture { layout: @layout, shop: play.shown, marks: play.game.puzzle.marks, mouths, seconds }
+  Picture {
+    layout: @layout,
+    shop: play.shown,
+    playback: play.playback,
+    marks: play.game.puzzle.marks,
+    mouths,
+    seconds,
+  }
 }
 
 // Moves each hose's mouth part of the way to where it belongs.

@@ -1,5 +1,7 @@
 // Draws a whole frame, from back to front.
 import browser
+import ../rules/hose { opposite }
+import ../rules/playback { Playback }
 import ../rules/shop { End, Shop }
 import ../rules/tank { Tank }
 import ./aquarium { Aquarium }
@@ -7,12 +9,14 @@ import ./brush { Pen }
 import ./fish
 import ./layout { Layout, Point }
 import ./room
+import ./splash
 import ./tubing { Tubing }
 
 // All that one frame shows.
 pub data Picture {
   layout: Layout,
   shop: Shop,
+  playback: Playback?,
   marks: List<Tank>,
   mouths: Map<End, Point>,
   seconds: F64,
@@ -30,11 +34,25 @@ pub fn Picture.draw(self, pen: Pen) {
     aquarium.draw_mark(pen, @marks[index].cups)
   }
 
-  for index, hose in @shop.hoses {
-    first = @mouths[End { hose: index, side: :first }]
-    second = @mouths[End { hose: index, side: :second }]
-    Tubing { index, first, second, is_filled: hose.is_filled }.draw(pen, @layout)
+  for index in 0..@shop.hoses.size { @draw_hose(pen, index) }
+}
+
+fn Picture.draw_hose(self, pen: Pen, index: Size) {
+  intake = if @playback is some(playback) { playback.intakes[index] } else { none }
+  if intake is some(side) {
+    outlet = End { hose: index, side: opposite(side) }
+    splash.draw(pen, @aquarium(@shop.spot(outlet).tank), @mouths[outlet])
   }
+
+  tubing = Tubing {
+    index,
+    first: @mouths[End { hose: index, side: :first }],
+    second: @mouths[End { hose: index, side: :second }],
+    is_filled: @shop.hoses[index].is_filled,
+    intake,
+  }
+
+  tubing.draw(pen, @layout, @seconds)
 }
 
 fn Picture.aquarium(self, index: Int) -> Aquarium {
@@ -43,7 +61,7 @@ fn Picture.aquarium(self, index: Int) -> Aquarium {
     tank: @shop.tanks[index],
     rect: @layout.tanks[index],
     notch: @layout.notch,
-    cups: F64(@shop.tanks[index].cups),
+    cups: @playback?.cups_in(index) else F64(@shop.tanks[index].cups),
     seconds: @seconds,
   }
 }

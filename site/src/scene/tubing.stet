@@ -1,5 +1,6 @@
 // Draws one hose.
 import browser
+import ../rules/hose { Side }
 import ./brush { Pen, oval, ring, stroke }
 import ./layout { Layout, Point }
 
@@ -12,14 +13,14 @@ pub table HoseColor | label: Str | paint: Literal {
 const water_inside = "#7fe6ff"
 const air_inside = "#17282e"
 
-// A hose as it's drawn in one frame, between its two mouths.
-pub data Tubing { index: Int, first: Point, second: Point, is_filled: Bool }
+// A hose as it's drawn in one frame, between its two mouths. It has an `intake` while it's running.
+pub data Tubing { index: Int, first: Point, second: Point, is_filled: Bool, intake: Side? }
 
 pub fn thickness(layout: Layout) -> F64 {
   min(layout.notch * 0.24, layout.width / 50.0).clamp(7.0, 12.0)
 }
 
-pub fn Tubing.draw(self, pen: Pen, layout: Layout) {
+pub fn Tubing.draw(self, pen: Pen, layout: Layout, seconds: F64) {
   width = thickness(layout)
   color = HoseColor.all[@index].paint
   inside = if @is_filled { water_inside } else { air_inside }
@@ -27,6 +28,11 @@ pub fn Tubing.draw(self, pen: Pen, layout: Layout) {
   stroke(pen, "#04101480", width + 3.0)
   stroke(pen, color, width)
   stroke(pen, inside, width * 0.5)
+  if @intake is some(side) {
+    pen.line_dash_offset = seconds * (if side == :first { -170.0 } else { 170.0 })
+    stroke(pen, "#ffffff", width * 0.5, dashes: [5.0, 20.0])
+    pen.line_dash_offset = 0
+  }
 
   for mouth in [@first, @second] {
     oval(pen, color, mouth.x, mouth.y, width * 1.15, width * 1.15)

@@ -1,0 +1,38 @@
+// Plays a move out slowly enough to watch, by the same beats that decided it.
+import ./flow
+import ./hose { Side }
+import ./shop { Move, Shop }
+
+// The beat that's under way takes the shop from `before` to `after`, and `progress` goes from 0
+// to 1.
+pub type Playback {
+  pub readonly before: Shop,
+  pub readonly after: Shop,
+  pub readonly intakes: List<Side?> = [],
+  pub readonly progress: F64 = 1.0,
+}
+
+// The move must be one that the shop accepts. Returns none if it sets no water running.
+pub fn Playback.of(take shop: Shop, move: Move) -> Playback? {
+  shop.hang(move) catch _ { panic("a refused move was played back") }
+  var playback = Playback { before: shop, after: shop }
+  if playback.advance(0.0) { playback } else { none }
+}
+
+// Returns false once the shop has settled.
+pub fn Playback.advance(edit self, beats: F64) -> Bool {
+  @progress += beats
+  while @progress >= 1.0 {
+    @progress -= 1.0
+    @before = @after
+    @intakes = flow.beat(edit @after) catch _ { panic("a refused move was played back") }
+    if flow.is_still(@intakes) { return false }
+  }
+
+  true
+}
+
+pub fn Playback.cups_in(self, tank: Int) -> F64 {
+  (from, to) = (F64(@before.tanks[tank].cups), F64(@after.tanks[tank].cups))
+  from + (to - from) * @progress
+}
