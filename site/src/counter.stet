@@ -8,7 +8,14 @@ import ./words { Message }
 live message = current_message()
 
 fn current_message() -> Message {
-  if hand.grip is not none { return Message { text: "Choose a tank and a depth." } }
+  if hand.move is some(move) and hand.forecast is some(forecast) {
+    return words.foretell(play.shop, move, forecast)
+  }
+
+  if hand.grip is not none {
+    return Message { text: "Dip it in a tank, or let go here to put it back." }
+  }
+
   if play.playback is not none { return Message { text: "The water is running…" } }
   if play.refusal is some(refusal) {
     return Message { text: "Refused! That would {words.harm(refusal, play.shop)}.", tone: :bad }

@@ -2,6 +2,7 @@
 //
 // An end can be dragged, or picked up with one tap and hung with a second.
 import ./play
+import ./rules/flow
 import ./rules/hose { Spot }
 import ./rules/shop { End, Move }
 import ./scene/layout { Layout, Point }
@@ -25,6 +26,8 @@ pub live move: Move? = match @grip {
   some(Grip { end, aim: :spot(to) }) => Move { end, to }
   else => none
 }
+
+pub live forecast = @move.map(aimed => flow.forecast(play.shop, aimed))
 
 pub fn pick_up(end: End) {
   if play.game.is_solved() { return }

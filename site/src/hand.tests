@@ -73,3 +73,17 @@ test "a solved shop is left alone" {
   player.drag((0, 2), (0, 0))
   expect player.moves() == "1"
 }
+
+test "a held end says what would happen, and changes nothing yet" {
+  player = open_puzzle("job-1")
+  player.hold((1, 1), (1, 3))
+  expect player.message()
+    == "In tank B, notch 3: A rises to 4, B falls to 6, and this hose sucks air."
+  player.point((1, 4))
+  expect player.message() == "In tank B, notch 4: no water runs, and this hose sucks air."
+  player.point((1, 0))
+  expect player.message() == "In tank B, notch 0: this would strand the goldfish in tank B."
+  player.point((0, 0))
+  expect player.message() == "In tank A, notch 0: this would put both ends of a hose in one tank."
+  expect player.cups() == untouched and player.moves() == "0"
+}

@@ -78,6 +78,8 @@ fn picture_at(seconds: F64, mouths: Map<End, Point>) -> Picture {
     layout: @layout,
     shop: play.shown,
     playback: play.playback,
+    held: hand.grip?.end,
+    forecast: if play.refusal is some(refusal) { :refused(refusal) } else { hand.forecast },
     marks: play.game.puzzle.marks,
     mouths,
     seconds,

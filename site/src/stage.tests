@@ -8,8 +8,8 @@ fn is_water(color: TestColor) -> Bool { color.b > 140 and color.b > color.r + 60
 
 // Whether the water in a tank ends within a sixth of a notch of this height.
 fn stands_at(player: Player, tank: Int, notches: F64) -> Bool {
-  is_water(player.color_in(tank, notches - 0.16, 0.36))
-    and not is_water(player.color_in(tank, notches + 0.16, 0.36))
+  is_water(player.color_in(tank, notches - 0.16, 0.3))
+    and not is_water(player.color_in(tank, notches + 0.16, 0.3))
 }
 
 // The color of the arrow that a mark has on the tank's left wall.
@@ -64,4 +64,16 @@ test "a move that's made while water runs starts from the settled shop" {
   player.tab.pointer_up()
   player.drag((1, 3), (1, 2))
   expect player.cups() == ["6 ✓", "4 ✓"] and player.moves() == "2"
+}
+
+test "a held end shades the water that would go, or reddens the tank that it would harm" {
+  player = open_puzzle("job-1")
+  player.hold((1, 1), (1, 3))
+  wait(300ms)
+  expect stands_at(player, 1, 3.0)
+  expect player.color_in(0, 1.2, 0.3).b > player.color_in(0, 1.5, 0.3).b + 40
+  player.point((1, 0))
+  wait(300ms)
+  expect player.color_in(1, 3.5, 1.0) == TestColor { r: 255, g: 107, b: 107, a: 255 }
+  expect player.color_in(0, 3.5, 1.0).r < 255
 }

@@ -1,5 +1,7 @@
 // What the page calls things, and what it says about them.
-import ./rules/shop { Refusal, Shop }
+import ./rules/flow { Forecast }
+import ./rules/hose { Spot }
+import ./rules/shop { Move, Refusal, Shop }
 
 pub type Tone = plain | good | bad
 
@@ -15,4 +17,30 @@ pub fn harm(refusal: Refusal, shop: Shop) -> Text {
     :same_tank => "put both ends of a hose in one tank"
     :no_such_spot => "leave the hose outside the tanks"
   }
+}
+
+pub fn spot_name(spot: Spot) -> Text { "tank {tank_name(spot.tank)}, notch {spot.notch}" }
+
+pub fn foretell(shop: Shop, move: Move, forecast: Forecast) -> Message {
+  place = "In {spot_name(move.to)}"
+  match forecast {
+    :refused(refusal) => Message { text: "{place}: this would {harm(refusal, shop)}.", tone: :bad }
+    :settles(next) => {
+      fate = if next.hoses[move.end.hose].is_filled { "stays filled" } else { "sucks air" }
+      Message { text: "{place}: {level_changes(shop, next)}, and this hose {fate}." }
+    }
+  }
+}
+
+fn level_changes(shop: Shop, next: Shop) -> Text {
+  var changes = List<Text>()
+  for index, tank in next.tanks {
+    was = shop.tanks[index].cups
+    if tank.cups == was { continue }
+    changes.push(
+      "{tank_name(index)} {if tank.cups > was { "rises" } else { "falls" }} to {tank.cups}"
+    )
+  }
+
+  if changes.is_empty() { "no water runs" } else { changes.join(", ") }
 }

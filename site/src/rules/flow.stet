@@ -1,6 +1,6 @@
 // How a move plays out. The water runs in beats until the shop settles.
 import ./hose { Hose, Side }
-import ./shop { Move, Shop, has_only_sunk, only_stops, total_cups }
+import ./shop { Move, Refusal, Shop, has_only_sunk, only_stops, total_cups }
 import ./tank { energy }
 
 // Gives each hose in turn the chance to carry one cup. For each hose, the result has the end that
@@ -58,4 +58,11 @@ pub fn after(shop: Shop, move: Move) -> Shop {
 
     if is_still(beat(edit next)) { return next }
   }
+}
+
+pub type Forecast = settles(Shop) | refused(Refusal)
+
+pub fn forecast(shop: Shop, move: Move) -> Forecast {
+  settled = after(shop, move) catch refusal { return :refused(refusal) }
+  :settles(settled)
 }

@@ -117,3 +117,18 @@ pub fn Aquarium.draw_mark(self, pen: Pen, marked_cups: Int) {
     ])
   }
 }
+
+// Shades the water that a move would add or take away.
+pub fn Aquarium.draw_forecast(self, pen: Pen, coming_cups: Int) {
+  if F64(coming_cups) == @cups { return }
+  y = @y_of(F64(coming_cups))
+  shade = if y < @surface() { "#8fe4ff55" } else { "#06202e88" }
+  box(pen, shade, @rect.left, min(y, @surface()), @rect.width, (y - @surface()).abs())
+  line(pen, "#ffffff", 2.0, [(@rect.left, y), (@rect.right(), y)])
+}
+
+// Shows that this is the tank that a move would harm.
+pub fn Aquarium.draw_alarm(self, pen: Pen) {
+  box(pen, "#ff3b3b55", @rect.left, @rect.top, @rect.width, @rect.height + 5.0)
+  stroke(pen, danger_color, 5.0)
+}

@@ -1,22 +1,26 @@
 // Draws a whole frame, from back to front.
 import browser
+import ../rules/flow { Forecast }
 import ../rules/hose { opposite }
 import ../rules/playback { Playback }
 import ../rules/shop { End, Shop }
+import ../rules/solver
 import ../rules/tank { Tank }
 import ./aquarium { Aquarium }
-import ./brush { Pen }
+import ./brush { Pen, oval, ring }
 import ./fish
 import ./layout { Layout, Point }
 import ./room
 import ./splash
-import ./tubing { Tubing }
+import ./tubing { HoseColor, Tubing, thickness }
 
 // All that one frame shows.
 pub data Picture {
   layout: Layout,
   shop: Shop,
   playback: Playback?,
+  held: End?,
+  forecast: Forecast?,
   marks: List<Tank>,
   mouths: Map<End, Point>,
   seconds: F64,
@@ -26,15 +30,34 @@ pub fn Picture.draw(self, pen: Pen) {
   pen.line_cap = :round
   pen.line_join = :round
   room.draw(pen, @layout)
-  for index in 0..@shop.tanks.size {
-    aquarium = @aquarium(index)
-    aquarium.draw_inside(pen)
-    fish.draw(pen, aquarium)
-    aquarium.draw_glass(pen)
-    aquarium.draw_mark(pen, @marks[index].cups)
+  for index in 0..@shop.tanks.size { @draw_tank(pen, index) }
+  for index in 0..@shop.hoses.size { @draw_hose(pen, index) }
+  if @held is some(end) { @draw_choices(pen, end) }
+}
+
+fn Picture.draw_tank(self, pen: Pen, index: Size) {
+  aquarium = @aquarium(index)
+  aquarium.draw_inside(pen)
+  fish.draw(pen, aquarium)
+  aquarium.draw_glass(pen)
+  match @forecast {
+    some(:settles(next)) => aquarium.draw_forecast(pen, next.tanks[index].cups)
+    some(:refused(:strands(tank) | :overflows(tank))) if tank == index => aquarium.draw_alarm(pen)
+    else => {}
   }
 
-  for index in 0..@shop.hoses.size { @draw_hose(pen, index) }
+  aquarium.draw_mark(pen, @marks[index].cups)
+}
+
+// Rings the held end, and dots each spot where it could hang.
+fn Picture.draw_choices(self, pen: Pen, end: End) {
+  for move in solver.possible_moves(@shop) {
+    if move.end != end { continue }
+    dot = @layout.mouth(end.hose, move.to)
+    oval(pen, HoseColor.all[end.hose].paint, dot.x, dot.y, 3.5, 3.5)
+  }
+
+  ring(pen, "#ffffffa0", @mouths[end].x, @mouths[end].y, thickness(@layout) * 1.9, 3.0)
 }
 
 fn Picture.draw_hose(self, pen: Pen, index: Size) {
