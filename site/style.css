@@ -8,7 +8,13 @@
 }
 
 body { margin: 0; background: #08181d }
-main { display: grid; grid-template: auto 1fr auto / minmax(0, 1fr); min-height: 100dvh; background: #08181d }
+
+main {
+  display: grid;
+  grid-template: auto 1fr auto / minmax(0, 1fr);
+  min-height: 100dvh;
+  background: #08181d;
+}
 
 main > header { display: flex; align-items: center; gap: 8px; padding: 8px 20px }
 main > header hgroup { flex: 1; min-width: 0; gap: 0 }

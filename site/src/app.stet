@@ -1,9 +1,10 @@
+import ./commands
 import ./counter { Counter }
 import ./play
 import ./stage { Stage }
 
 view Page() {
-  <main class="dark">
+  <main class="dark" on.keydown={commands.press(event)}>
     <header>
       <hgroup>
         <h1>"Siphons in the Fish Shop"</h1>

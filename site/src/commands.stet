@@ -1,11 +1,38 @@
-// What the toolbar's buttons do.
+// What the keys and the toolbar's buttons do.
+import widgets/shortcuts
 import ./hand
 import ./play
 
-pub type Command = undo | redo | restart
+pub table Command | label: Str                  | keys: Str {
+  next_end        | "Pick up the next hose end" | "e"
+  left            | "Carry it one tank left"    | "left"
+  right           | "Carry it one tank right"   | "right"
+  raise           | "Raise it a notch"          | "up"
+  lower           | "Lower it a notch"          | "down"
+  let_go          | "Let go of it"              | "enter"
+  put_back        | "Put it back"               | "escape"
+  undo            | "Undo"                      | "z"
+  redo            | "Redo"                      | "y"
+  restart         | "Restart"                   | "r"
+}
+
+pub fn Command.shortcut(self) -> shortcuts.Command<Command> {
+  shortcuts.Command { id: self, label: @label, keys: @keys }
+}
+
+var listener = shortcuts.Listener()
+
+// A key whose command isn't available is left to the browser, so Enter can still press a button.
+pub fn press(key: KeyEvent) {
+  available =
+    Command.all.filter(command => is_available(command)).map(command => command.shortcut())
+  if @listener.press(key, available) is some(command) { run(command) }
+}
 
 pub fn is_available(command: Command) -> Bool {
   match command {
+    :next_end => not play.game.is_solved()
+    :left | :right | :raise | :lower | :let_go | :put_back => hand.grip is not none
     :undo => play.game.can_undo()
     :redo => play.game.can_redo()
     :restart => play.game.now.moves > 0
@@ -13,8 +40,15 @@ pub fn is_available(command: Command) -> Bool {
 }
 
 pub fn run(command: Command) {
-  hand.put_back()
+  if command is :undo | :redo | :restart { hand.put_back() }
   match command {
+    :next_end => hand.pick_up_next()
+    :left => hand.carry(-1)
+    :right => hand.carry(1)
+    :raise => hand.raise(1)
+    :lower => hand.raise(-1)
+    :let_go => hand.let_go()
+    :put_back => hand.put_back()
     :undo => play.undo()
     :redo => play.redo()
     :restart => play.restart()

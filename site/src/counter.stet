@@ -3,6 +3,9 @@ import icons { Icon }
 import ./commands { Command }
 import ./hand
 import ./play
+import ./rules/hose { Spot }
+import ./rules/shop { End }
+import ./scene/tubing { HoseColor }
 import ./words { Message }
 
 live message = current_message()
@@ -38,20 +41,50 @@ fn current_message() -> Message {
 pub view Counter() {
   <footer>
     <p class="message tone-{@message.tone.name}" role="status">{@message.text}</p>
+    <div class="hoses">
+      for index in 0..play.shown.hoses.size { <HoseButtons index={index}/> }
+    </div>
     <div class="tools">
-      <Tool command={:undo} label="Undo" icon={icons.undo_2}/>
-      <Tool command={:redo} label="Redo" icon={icons.redo_2}/>
-      <Tool command={:restart} label="Restart" icon={icons.rotate_ccw}/>
+      <Tool command={:undo} icon={icons.undo_2}/>
+      <Tool command={:redo} icon={icons.redo_2}/>
+      <Tool command={:restart} icon={icons.rotate_ccw}/>
     </div>
   </footer>
 }
 
-view Tool(command: Command, label: Str, icon: icons.Drawing) {
+view Tool(command: Command, icon: icons.Drawing) {
   <button
     class="ghost"
     disabled={not commands.is_available(command)}
     on.click={commands.run(command)}
   >
-    <Icon name={icon}/>{label}
+    <Icon name={icon}/>{command.label}
+  </button>
+}
+
+view HoseButtons(index: Size) {
+  hose = play.shown.hoses.get(index) else return
+  color = HoseColor.all[index]
+
+  <div class="hose" role="group" aria-label="{color.label} hose" style.color={color.paint}>
+    <EndButton end={End { hose: index, side: :first }} spot={hose.first}/>
+    <small class.filled={hose.is_filled}>
+      if hose.is_filled { "filled" } else { "dry" }
+    </small>
+    <EndButton end={End { hose: index, side: :second }} spot={hose.second}/>
+  </div>
+}
+
+view EndButton(end: End, spot: Spot) {
+  live is_held = hand.grip?.end == end
+
+  <button
+    class="plain"
+    aria-label="{HoseColor.all[end.hose].label} end in {words.spot_name(spot)}"
+    aria-pressed={@is_held}
+    disabled={play.game.is_solved()}
+    on.click={if @is_held { hand.put_back() } else { hand.pick_up(end) }}
+  >
+    "{words.tank_name(spot.tank)}{spot.notch}"
   </button>
 }

@@ -1,9 +1,9 @@
 // The hose end that the player is holding. Nothing in the shop changes until it's let go.
 //
-// An end can be dragged, or picked up with one tap and hung with a second.
+// An end can be dragged, picked up with one tap and hung with a second, or moved by keys.
 import ./play
 import ./rules/flow
-import ./rules/hose { Spot }
+import ./rules/hose { Spot, opposite }
 import ./rules/shop { End, Move }
 import ./scene/layout { Layout, Point }
 
@@ -33,6 +33,29 @@ pub fn pick_up(end: End) {
   if play.game.is_solved() { return }
   play.clear_effects()
   @grip = Grip { end, aim: :spot(play.shop.spot(end)) }
+}
+
+pub fn pick_up_next() {
+  ends = play.shop.ends()
+  held = ends.find_where(end => end == @grip?.end) else -1
+  pick_up(ends[(held + 1) % ends.size])
+}
+
+// Carries the held end to the next tank in a direction, passing over the one with its other end.
+pub fn carry(step: Int) {
+  Move { end, to } = @move else return
+  taken = play.shop.hoses[end.hose].spot(opposite(end.side)).tank
+  next = if to.tank + step == taken { taken + step } else { to.tank + step }
+  if 0 <= next < play.shop.tanks.size { aim_within(next, to.notch) }
+}
+
+pub fn raise(notches: Int) {
+  if @move is some(move) { aim_within(move.to.tank, move.to.notch + notches) }
+}
+
+fn aim_within(tank: Size, notch: Int) {
+  spot = Spot { tank, notch: notch.clamp(0, play.shop.tanks[tank].height - 1) }
+  if edit @grip is some(grip) { grip.aim = :spot(spot) }
 }
 
 pub fn put_back() {

@@ -1,4 +1,11 @@
-.stage { position: relative; min-height: 300px; overflow: hidden; user-select: none; -webkit-user-select: none }
+.stage {
+  position: relative;
+  min-height: 300px;
+  overflow: hidden;
+  user-select: none;
+  -webkit-user-select: none;
+}
+
 canvas { position: absolute; inset: 0; width: 100%; height: 100%; touch-action: none }
 .can-grab { cursor: grab }
 .holding { cursor: grabbing }

@@ -1,0 +1,43 @@
+import test_tabs { css }
+import ./player { open_puzzle }
+
+with test_tabs
+
+test "a job can be solved with the keys alone" {
+  player = open_puzzle("job-3")
+  for key in ["e", "down", "enter", "e", "left", "down", "enter"] { player.tab.press(key) }
+  player.settle()
+  expect player.cups() == ["10 ✓", "3 ✓", "6 ✓"] and player.moves() == "2"
+  player.tab.press("z")
+  expect player.cups() == ["9 → 10", "4 → 3", "6 ✓"]
+}
+
+test "an end that's carried by keys stays in the tanks, and skips its other end's" {
+  player = open_puzzle("job-4")
+  for key in ["e", "e", "right", "up", "up", "up", "up"] { player.tab.press(key) }
+  expect player.message().starts_with("In tank C, notch 4")
+  player.tab.press("left")
+  expect player.message().starts_with("In tank A, notch 4")
+  player.tab.press("escape")
+  expect player.message().starts_with("Water never") and player.moves() == "0"
+}
+
+test "an end's button picks it up, and letting go in the same spot refills the hose" {
+  player = open_puzzle("job-2")
+  expect player.tab.texts(css(".hose small")) == ["dry"]
+  player.tab.press_in("Orange end in tank B, notch 0", "enter")
+  expect player.message()
+    == "In tank B, notch 0: A rises to 8, B falls to 3, and this hose stays filled."
+  player.tab.press("enter")
+  player.settle()
+  expect player.cups() == ["8 ✓", "3 ✓"] and player.tab.texts(css(".hose small")) == ["filled"]
+}
+
+test "undoing in the middle of a drag drops the drag" {
+  player = open_puzzle("job-1")
+  player.drag((1, 1), (1, 3))
+  player.hold((1, 3), (1, 2))
+  player.tab.press("z")
+  player.tab.pointer_up()
+  expect player.cups() == ["2 → 6", "8 → 4"] and player.moves() == "0"
+}
