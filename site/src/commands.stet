@@ -14,6 +14,7 @@ pub table Command | label: Str                  | keys: Str {
   undo            | "Undo"                      | "z"
   redo            | "Redo"                      | "y"
   restart         | "Restart"                   | "r"
+  hint            | "Hint"                      | "h"
 }
 
 pub fn Command.shortcut(self) -> shortcuts.Command<Command> {
@@ -31,7 +32,7 @@ pub fn press(key: KeyEvent) {
 
 pub fn is_available(command: Command) -> Bool {
   match command {
-    :next_end => not play.game.is_solved()
+    :next_end | :hint => not play.game.is_solved()
     :left | :right | :raise | :lower | :let_go | :put_back => hand.grip is not none
     :undo => play.game.can_undo()
     :redo => play.game.can_redo()
@@ -40,7 +41,7 @@ pub fn is_available(command: Command) -> Bool {
 }
 
 pub fn run(command: Command) {
-  if command is :undo | :redo | :restart { hand.put_back() }
+  if command is :undo | :redo | :restart | :hint { hand.put_back() }
   match command {
     :next_end => hand.pick_up_next()
     :left => hand.carry(-1)
@@ -52,5 +53,6 @@ pub fn run(command: Command) {
     :undo => play.undo()
     :redo => play.redo()
     :restart => play.restart()
+    :hint => play.ask_for_hint()
   }
 }

@@ -41,3 +41,22 @@ test "undoing in the middle of a drag drops the drag" {
   player.tab.pointer_up()
   expect player.cups() == ["2 → 6", "8 → 4"] and player.moves() == "0"
 }
+
+test "a hint names the next move, and goes once that's made" {
+  player = open_puzzle("job-3")
+  player.tab.click("Hint")
+  expect player.message() == "Hint: move the orange end in tank C to tank C, notch 2."
+  player.drag((2, 3), (2, 2))
+  expect not player.message().starts_with("Hint")
+  player.tab.click("Hint")
+  expect player.message() == "Hint: move the orange end in tank C to tank B, notch 1."
+  player.tab.click("Undo")
+  expect not player.message().starts_with("Hint")
+}
+
+test "a hint finds a way on from a detour" {
+  player = open_puzzle("job-1")
+  player.drag((1, 1), (1, 3))
+  player.tab.press("h")
+  expect player.message() == "Hint: move the orange end in tank B to tank B, notch 2."
+}

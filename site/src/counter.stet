@@ -3,6 +3,7 @@ import icons { Icon }
 import ./commands { Command }
 import ./hand
 import ./play
+import ./rules/game { hint_depth }
 import ./rules/hose { Spot }
 import ./rules/shop { End }
 import ./scene/tubing { HoseColor }
@@ -35,7 +36,14 @@ fn current_message() -> Message {
     }
   }
 
-  Message { text: play.choice.tip() }
+  text = match play.hint {
+    some(:move(move)) => words.suggest(play.shop, move)
+    some(:go_back) =>
+      "Hint: there's no way to finish within {hint_depth} moves from here. Try Undo."
+    none => play.choice.tip()
+  }
+
+  Message { text }
 }
 
 pub view Counter() {
@@ -48,6 +56,7 @@ pub view Counter() {
       <Tool command={:undo} icon={icons.undo_2}/>
       <Tool command={:redo} icon={icons.redo_2}/>
       <Tool command={:restart} icon={icons.rotate_ccw}/>
+      <Tool command={:hint} icon={icons.lightbulb}/>
     </div>
   </footer>
 }

@@ -13,12 +13,29 @@ pub var game = Game(@choice.puzzle())
 // Why the last move that was tried didn't happen.
 pub var refusal: Refusal? = none
 
+pub type Hint = move(Move) | go_back
+
+// The hint that was asked for, which stays until the shop changes.
+pub var hint: Hint? = none
+
 // A move takes effect at once, and the picture then catches up.
 pub var playback: Playback? = none
 
 pub live shop = @game.now.shop
 pub live shown = @playback?.before else @shop
 pub live is_won = @game.is_solved() and @playback is none
+
+// The move that the picture points out. The first job's is shown without being asked for.
+pub live suggested: Move? = match @hint {
+  some(:move(move)) => move
+  _ if @choice == :job(1) and @game.now.moves == 0 => @game.hint()
+  else => none
+}
+
+pub fn ask_for_hint() {
+  clear_effects()
+  @hint = if @game.hint() is some(move) { :move(move) } else { :go_back }
+}
 
 pub fn make(move: Move) {
   clear_effects()
@@ -28,7 +45,9 @@ pub fn make(move: Move) {
     return
   }
 
-  if is_counted { @playback = Playback.of(before, move) }
+  if not is_counted { return }
+  @hint = none
+  @playback = Playback.of(before, move)
 }
 
 task run_water {
@@ -49,18 +68,23 @@ fn advance(beats: F64) {
 }
 
 pub fn undo() {
-  clear_effects()
+  leave_position()
   @game.undo()
 }
 
 pub fn redo() {
-  clear_effects()
+  leave_position()
   @game.redo()
 }
 
 pub fn restart() {
-  clear_effects()
+  leave_position()
   @game.restart()
+}
+
+fn leave_position() {
+  clear_effects()
+  @hint = none
 }
 
 // Ends whatever is still showing from the last move.

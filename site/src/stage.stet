@@ -79,6 +79,7 @@ fn picture_at(seconds: F64, mouths: Map<End, Point>) -> Picture {
     shop: play.shown,
     playback: play.playback,
     held: hand.grip?.end,
+    suggested: play.suggested,
     forecast: if play.refusal is some(refusal) { :refused(refusal) } else { hand.forecast },
     marks: play.game.puzzle.marks,
     mouths,

@@ -2,6 +2,7 @@
 import ./rules/flow { Forecast }
 import ./rules/hose { Spot }
 import ./rules/shop { Move, Refusal, Shop }
+import ./scene/tubing { HoseColor }
 
 pub type Tone = plain | good | bad
 
@@ -20,6 +21,16 @@ pub fn harm(refusal: Refusal, shop: Shop) -> Text {
 }
 
 pub fn spot_name(spot: Spot) -> Text { "tank {tank_name(spot.tank)}, notch {spot.notch}" }
+
+pub fn suggest(shop: Shop, move: Move) -> Text {
+  from = shop.spot(move.end)
+  end = "the {HoseColor.all[move.end.hose].name} end in tank {tank_name(from.tank)}"
+  if from == move.to {
+    return "Hint: lift {end} and dip it in the same spot, to refill the hose."
+  }
+
+  "Hint: move {end} to {spot_name(move.to)}."
+}
 
 pub fn foretell(shop: Shop, move: Move, forecast: Forecast) -> Message {
   place = "In {spot_name(move.to)}"

@@ -48,6 +48,21 @@ pub fn Game.can_redo(self) -> Bool { @history.can_redo() }
 pub fn Game.undo(edit self) { @history.undo(edit @now) }
 pub fn Game.redo(edit self) { @history.redo(edit @now) }
 
+// A deeper search would keep someone waiting.
+pub const hint_depth = 3
+
+// The first move of a shortest way to the marks. Away from the puzzle's own solution, it's none if
+// that takes more than `hint_depth` moves.
+pub fn Game.hint(self) -> Move? {
+  var shop = copy @puzzle.start
+  for move in @puzzle.solution {
+    if shop == @now.shop { return move }
+    shop = flow.after(shop, move) catch _ { panic("a puzzle's solution was refused") }
+  }
+
+  (try solver.shortest(@now.shop, @puzzle.marks, hint_depth)).first()
+}
+
 // A solved puzzle earns three stars at par, two within two moves of it, and otherwise one.
 pub fn stars(moves: Int, par: Int) -> Int {
   if moves <= par { 3 } else if moves <= par + 2 { 2 } else { 1 }

@@ -29,3 +29,9 @@ test "undo and redo bring back the water and the count, even across a restart" {
 }
 
 expect [3, 4, 5, 6].map(moves => stars(moves, 3)) == [3, 2, 2, 1]
+
+test "following the hints solves a puzzle at par" {
+  var game = Game(Choice.random(:medium, each(0..5)).puzzle())
+  while game.hint() is some(move) { expect game.play(move) }
+  expect game.is_solved() and game.now.moves == 3
+}

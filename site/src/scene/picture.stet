@@ -3,11 +3,11 @@ import browser
 import ../rules/flow { Forecast }
 import ../rules/hose { opposite }
 import ../rules/playback { Playback }
-import ../rules/shop { End, Shop }
+import ../rules/shop { End, Move, Shop }
 import ../rules/solver
 import ../rules/tank { Tank }
 import ./aquarium { Aquarium }
-import ./brush { Pen, oval, ring }
+import ./brush { Pen, fraction, oval, ring }
 import ./fish
 import ./layout { Layout, Point }
 import ./room
@@ -20,6 +20,7 @@ pub data Picture {
   shop: Shop,
   playback: Playback?,
   held: End?,
+  suggested: Move?,
   forecast: Forecast?,
   marks: List<Tank>,
   mouths: Map<End, Point>,
@@ -33,6 +34,7 @@ pub fn Picture.draw(self, pen: Pen) {
   for index in 0..@shop.tanks.size { @draw_tank(pen, index) }
   for index in 0..@shop.hoses.size { @draw_hose(pen, index) }
   if @held is some(end) { @draw_choices(pen, end) }
+  if @suggested is some(move) { @draw_suggestion(pen, move) }
 }
 
 fn Picture.draw_tank(self, pen: Pen, index: Size) {
@@ -76,6 +78,18 @@ fn Picture.draw_hose(self, pen: Pen, index: Size) {
   }
 
   tubing.draw(pen, @layout, @seconds)
+}
+
+// A ghost of the end slides to a ring, where it should go.
+fn Picture.draw_suggestion(self, pen: Pen, move: Move) {
+  goal = @layout.mouth(move.end.hose, move.to)
+  radius = thickness(@layout) * 1.4
+  ring(pen, "#ffffff", goal.x, goal.y, radius, 3.0)
+  if @held is not none { return }
+
+  share = fraction(@seconds * 0.7)
+  ghost = @mouths[move.end].toward(goal, min(share * 1.4, 1.0))
+  oval(pen, "rgb(255 255 255 / {0.6 - share * 0.5})", ghost.x, ghost.y, radius, radius)
 }
 
 fn Picture.aquarium(self, index: Int) -> Aquarium {
