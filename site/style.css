@@ -18,6 +18,7 @@ main {
 
 main > header { display: flex; align-items: center; gap: 8px; padding: 8px 20px }
 main > header hgroup { flex: 1; min-width: 0; gap: 0 }
+main > header nav { display: flex; gap: 2px }
 main > header h2 { margin: 0; color: #fff3d1; font-size: 1.4rem; line-height: 1.2 }
 
 h1 {
@@ -31,3 +32,13 @@ h1 {
 .score { display: flex; gap: 18px; margin: 0 14px 0 0; text-align: center }
 .score dt { color: #7fc9cf; font-size: 0.7rem; letter-spacing: 0.08em; text-transform: uppercase }
 .score dd { margin: 0; color: #fff3d1; font-size: 1.4rem; font-weight: 700; line-height: 1.15 }
+
+dialog { width: 38rem; border: 1px solid #ffffff26; background: #0e2930 }
+h3 { color: #fff3d1 }
+
+@media (max-width: 640px) {
+  main > header { flex-wrap: wrap; gap: 0; padding: 6px 12px 2px }
+  main > header h2, .score dd { font-size: 1.1rem }
+  main > header nav { flex-basis: 100%; justify-content: space-between }
+  .score { margin: 0 }
+}

@@ -1,9 +1,13 @@
+import icons { Icon }
 import ./commands
 import ./counter { Counter }
+import ./picker { Picker, WinCard }
 import ./play
 import ./stage { Stage }
 
 view Page() {
+  var is_picking = false
+
   <main class="dark" on.keydown={commands.press(event)}>
     <header>
       <hgroup>
@@ -14,8 +18,16 @@ view Page() {
         <div class="moves"><dt>"Moves"</dt><dd>{play.game.now.moves}</dd></div>
         <div class="par"><dt>"Par"</dt><dd>{play.game.puzzle.par()}</dd></div>
       </dl>
+      <nav>
+        <button class="ghost" on.click={@is_picking = true}>
+          <Icon name={icons.layout_grid}/>"Puzzles"
+        </button>
+      </nav>
     </header>
-    <Stage></Stage>
+    <Stage>
+      if play.is_won { <WinCard/> }
+    </Stage>
     <Counter/>
+    if @is_picking { <Picker on.close={@is_picking = false}/> }
   </main>
 }

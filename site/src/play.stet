@@ -1,13 +1,15 @@
 // The puzzle that's being played.
+import locale
 import router
 import ./rules/catalog { Choice }
 import ./rules/game { Game }
 import ./rules/playback { Playback }
 import ./rules/shop { Move, Refusal }
+import ./scores
 
 const milliseconds_per_beat = 300.0
 
-pub var choice = Choice.from_code(router.query("puzzle") else "") else Choice.job(1)
+pub var choice = opening_choice()
 pub var game = Game(@choice.puzzle())
 
 // Why the last move that was tried didn't happen.
@@ -32,6 +34,28 @@ pub live suggested: Move? = match @hint {
   else => none
 }
 
+fn opening_choice() -> Choice {
+  linked = Choice.from_code(router.query("puzzle") else "")
+  linked else scores.first_unsolved_job() else shop_of_the_day()
+}
+
+pub fn shop_of_the_day() -> Choice {
+  :daily(locale.local_date(Clock.now()) else panic("the clock has no date"))
+}
+
+pub fn start(next: Choice) {
+  leave_position()
+  @choice = next
+  @game = Game(next.puzzle())
+}
+
+// The address always names the puzzle, so that it can be reloaded or sent to a friend.
+task name_puzzle_in_address {
+  restart on @choice
+
+  router.replace("?puzzle={@choice.code()}")
+}
+
 pub fn ask_for_hint() {
   clear_effects()
   @hint = if @game.hint() is some(move) { :move(move) } else { :go_back }
@@ -48,6 +72,7 @@ pub fn make(move: Move) {
   if not is_counted { return }
   @hint = none
   @playback = Playback.of(before, move)
+  if @game.is_solved() { scores.record(@choice, @game.stars()) }
 }
 
 task run_water {

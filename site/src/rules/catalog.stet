@@ -3,9 +3,10 @@ import time { Date }
 import ./puzzle { Puzzle, Recipe, generate }
 
 pub const job_count = 12
+pub const max_seed = 999_999
 
 pub type JobNumber = Int where 1 <= it <= job_count
-pub type Seed = Int where 0 <= it <= 999_999
+pub type Seed = Int where 0 <= it <= max_seed
 
 // The numbered jobs are seeded like any other puzzle. Their seeds were picked to suit their tips.
 data Job { title: Text, recipe: Recipe, seed: Seed, tip: Text }
@@ -113,6 +114,11 @@ pub fn Choice.title(self) -> Text {
 pub fn Choice.tip(self) -> Text {
   if self is :job(number) { return jobs[number - 1].tip }
   "Bring every tank to its yellow mark."
+}
+
+pub fn Choice.next_job(self) -> Choice? {
+  :job(number) = self else return none
+  :job(try JobNumber.of(number + 1))
 }
 
 pub fn Choice.code(self) -> Text {

@@ -63,7 +63,11 @@ pub fn Game.hint(self) -> Move? {
   (try solver.shortest(@now.shop, @puzzle.marks, hint_depth)).first()
 }
 
+pub type Stars = Int where 1 <= it <= 3
+
+pub fn Game.stars(self) -> Stars { stars_for(@now.moves, @puzzle.par()) }
+
 // A solved puzzle earns three stars at par, two within two moves of it, and otherwise one.
-pub fn stars(moves: Int, par: Int) -> Int {
+fn stars_for(moves: Int, par: Int) -> Stars {
   if moves <= par { 3 } else if moves <= par + 2 { 2 } else { 1 }
 }

@@ -28,7 +28,7 @@ test "undo and redo bring back the water and the count, even across a restart" {
   expect game.is_solved()
 }
 
-expect [3, 4, 5, 6].map(moves => stars(moves, 3)) == [3, 2, 2, 1]
+expect [3, 4, 5, 6].map(moves => stars_for(moves, 3)) == [3, 2, 2, 1]
 
 test "following the hints solves a puzzle at par" {
   var game = Game(Choice.random(:medium, each(0..5)).puzzle())

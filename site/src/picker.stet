@@ -1,0 +1,92 @@
+// The dialog for choosing a puzzle, and the card that follows a solved one.
+import icons { Icon }
+import widgets/dialog
+import ./hand
+import ./play
+import ./rules/catalog { Choice, ShopSize, job_count, max_seed }
+import ./scores
+
+fn start(choice: Choice) {
+  hand.put_back()
+  play.start(choice)
+}
+
+fn random_shop(size: ShopSize) -> Choice { :random(size, Random.below(max_seed + 1)) }
+
+pub view Picker(on.close) {
+  var daily = play.shop_of_the_day()
+
+  fn choose(choice: Choice) {
+    if choice != play.choice { start(choice) }
+    on.close()
+  }
+
+  <dialog.Dialog aria-label="Puzzles" class="picker" on.close={on.close()}>
+    <h3>"The day's jobs"</h3>
+    <div class="jobs">
+      for number in 1..=job_count {
+        <Tile choice={:job(number)} on.click={choose(:job(number))}/>
+      }
+    </div>
+    <h3>"More shops"</h3>
+    <Tile choice={@daily} on.click={choose(@daily)}/>
+    <div class="sizes">
+      for size in ShopSize.all {
+        <button
+          class="plain tile"
+          aria-label="{size.label} random shop"
+          on.click={choose(random_shop(size))}
+        >
+          "{size.label}, at random"
+          <small>"{size.recipe.tanks} tanks, {size.recipe.hoses.with_noun("hose", "hoses")}"</small>
+        </button>
+      }
+    </div>
+    <footer><button on.click={on.close()}>"Close"</button></footer>
+  </dialog.Dialog>
+}
+
+view Tile(choice: Choice, on.click) {
+  <button
+    class="plain tile"
+    aria-current={if choice == play.choice { "true" }}
+    on.click={on.click()}
+  >
+    {choice.title()}
+    <StarRow count={scores.stars_for(choice)}/>
+  </button>
+}
+
+view StarRow(count: Int) {
+  <span class="stars" role="img" aria-label="{count} of 3 stars">
+    for star in 1..=3 {
+      <Icon name={icons.star} class={if star <= count { "earned" } else { "unearned" }}/>
+    }
+  </span>
+}
+
+pub view WinCard() {
+  moves = play.game.now.moves
+  par = play.game.puzzle.par()
+
+  <section class="win" aria-label="Solved">
+    <StarRow count={play.game.stars()}/>
+    <div>
+      <h3>"Solved in {moves.with_noun("move", "moves")}"</h3>
+      <p>
+        if moves == par { "It can't be done in fewer." } else { "It can be done in {par}." }
+      </p>
+    </div>
+    <button class="primary" autofocus on.click={start(next_choice())}>
+      if play.choice.next_job() is none { "Another shop" } else { "Next job" }
+    </button>
+  </section>
+}
+
+fn next_choice() -> Choice {
+  match play.choice {
+    :job(_) => play.choice.next_job() else random_shop(:large)
+    :daily(_) => random_shop(:medium)
+    :random(size, _) => random_shop(size)
+  }
+}

@@ -1,0 +1,75 @@
+import test_tabs { BrowserTab, css, open_blank_tab, open_tab }
+import ./player { open_puzzle }
+
+with test_tabs
+
+fn stars_of_first_job(tab: BrowserTab) -> Int {
+  tab.click("Puzzles")
+  count = tab.count(css(".jobs .tile:first-child .earned"))
+  tab.click("Close")
+  count
+}
+
+test "a solved job shows its score, and leads to the next" {
+  player = open_puzzle("job-1")
+  player.drag((1, 1), (1, 3))
+  player.drag((1, 3), (1, 2))
+  tab = player.tab
+  expect tab.texts(css(".win div")) == ["Solved in 2 moves It can be done in 1."]
+  expect tab.count(css(".win .earned")) == 2
+  tab.click("Next job")
+  expect tab.texts(css("h2")) == ["2. On the level"] and tab.address() == "/?puzzle=job-2"
+  expect player.moves() == "0" and tab.is_disabled("Undo") and not tab.is_visible(css(".win"))
+}
+
+test "the best score is kept, and a later visit opens the first unsolved job" {
+  player = open_puzzle("job-1")
+  expect stars_of_first_job(player.tab) == 0
+  player.drag((1, 1), (1, 2))
+  player.tab.click("Restart")
+  player.drag((1, 1), (1, 3))
+  player.drag((1, 3), (1, 2))
+  player.tab.visit("/")
+  expect player.tab.texts(css("h2")) == ["2. On the level"]
+  expect stars_of_first_job(player.tab) == 3
+}
+
+test "two tabs keep each other's scores" {
+  set_time_limit(120s)
+  (one, other) = (open_puzzle("job-1"), open_puzzle("job-2"))
+  for key in ["e", "up", "enter"] {
+    one.tab.press(key)
+    other.tab.press(key)
+  }
+
+  expect one.tab.stored(:local, "scores") == `{"stars":{"job-1":3,"job-2":3}}`
+}
+
+test "scores that can't be read count as none" {
+  tab = open_blank_tab()
+  tab.store(:local, "scores", `{"stars":{"job-1":7}}`)
+  tab.visit("/")
+  expect stars_of_first_job(tab) == 0
+}
+
+test "the picker opens the day's shop, and a random one that a reload keeps" {
+  tab = open_tab("/")
+  tab.click("Puzzles")
+  tab.click(css(".tile", showing: "Shop of the day"))
+  expect tab.address() == "/?puzzle=day-2027-03-01"
+  tab.click("Puzzles")
+  tab.click("Large random shop")
+  cups = tab.texts(css(".cups"))
+  expect cups.size == 5 and tab.texts(css(".par dd")) == ["4"]
+  tab.reload()
+  expect tab.texts(css(".cups")) == cups
+}
+
+test "changing to a smaller shop drops the end in hand and the hint" {
+  player = open_puzzle("job-10")
+  for key in ["h", "e", "e", "e", "e", "e"] { player.tab.press(key) }
+  player.tab.click("Puzzles")
+  player.tab.click(css(".tile", showing: "On the level"))
+  player.settle()
+  expect player.cups() == ["2 → 8", "9 → 3"] and player.message().starts_with("Moving either end")
+}
