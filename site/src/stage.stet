@@ -69,7 +69,10 @@ fn animate(canvas: HTMLCanvasElement) {
     fit(canvas, pen)
     glide(edit mouths, now - last_frame)
     last_frame = now
-    picture_at(now / 1000.0, mouths).draw(pen)
+
+    // For someone who prefers less motion, the fish and the weeds hold still.
+    is_calm = Window.matches_media("(prefers-reduced-motion: reduce)")
+    picture_at(if is_calm { 0.0 } else { now / 1000.0 }, mouths).draw(pen)
   }
 }
 

@@ -77,3 +77,9 @@ test "a held end shades the water that would go, or reddens the tank that it wou
   expect player.color_in(1, 3.5, 1.0) == TestColor { r: 255, g: 107, b: 107, a: 255 }
   expect player.color_in(0, 3.5, 1.0).r < 255
 }
+
+test "the largest shop and its buttons fit a small phone" {
+  player = open_puzzle("job-10", width: 360, height: 640)
+  expect not player.tab.overflows_horizontally(css("html"))
+  expect player.tab.bounding_box(css("main")).height == 640.0
+}

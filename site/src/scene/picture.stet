@@ -8,6 +8,7 @@ import ../rules/solver
 import ../rules/tank { Tank }
 import ./aquarium { Aquarium }
 import ./brush { Pen, fraction, oval, ring }
+import ./decor
 import ./fish
 import ./layout { Layout, Point }
 import ./room
@@ -31,6 +32,7 @@ pub fn Picture.draw(self, pen: Pen) {
   pen.line_cap = :round
   pen.line_join = :round
   room.draw(pen, @layout)
+  decor.draw(pen, @layout, @seconds, @forecast is some(:refused(:strands(_))))
   for index in 0..@shop.tanks.size { @draw_tank(pen, index) }
   for index in 0..@shop.hoses.size { @draw_hose(pen, index) }
   if @held is some(end) { @draw_choices(pen, end) }
