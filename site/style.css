@@ -2,10 +2,7 @@
 
 @palette { color: #ffd84d; gray: cool }
 
-:root {
-  --font-heading: "Iowan Old Style", "Palatino Linotype", Georgia, serif;
-  --radius: 10px;
-}
+:root { --radius: 10px }
 
 body { margin: 0; background: #08181d }
 

@@ -22,7 +22,7 @@ pub view Picker(on.close) {
   }
 
   <dialog.Dialog aria-label="Puzzles" class="picker" on.close={on.close()}>
-    <h3>"The day's jobs"</h3>
+    <h3>"Jobs"</h3>
     <div class="jobs">
       for number in 1..=job_count {
         <Tile choice={:job(number)} on.click={choose(:job(number))}/>

@@ -70,7 +70,7 @@ const jobs = [
     title: "A third hose",
     recipe: Recipe { tanks: 5, hoses: 3, par: 3 },
     seed: 5,
-    tip: "Five tanks have to change in three moves, so some move must set off a chain.",
+    tip: "Filled hoses can link several tanks, and then one move may change them all.",
   },
   Job {
     title: "Stocktaking",

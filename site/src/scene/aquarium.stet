@@ -77,10 +77,12 @@ fn Aquarium.draw_gravel(self, pen: Pen) {
 // Draws the glass with its notches, and a red stripe as deep as the fish needs.
 pub fn Aquarium.draw_glass(self, pen: Pen) {
   (left, right, top, base) = (@rect.left, @rect.right(), @rect.top, @rect.bottom() + 5.0)
+  pen.font = "600 11px system-ui, sans-serif"
   for notch in 1..@tank.height {
     y = @rect.bottom() - F64(notch) * @notch
     box(pen, "#ffffff1c", left, y - 0.5, @rect.width, 1.0)
     box(pen, "#ffffff90", right - 8.0, y - 0.75, 8.0, 1.5)
+    pen.fill_text("{notch}", right - 11.0, y - 4.0)
   }
 
   box(pen, "#ffffff12", left + 7.0, top + 6.0, @rect.width * 0.07, @rect.height - 14.0, radius: 4.0)

@@ -67,8 +67,8 @@ fn draw_goldfish(pen: Pen, flick: F64) {
 
   polygon(pen, "#ffb35c", [(0.35, -0.45), (-0.15, -0.9), (-0.45, -0.75), (-0.55, -0.35)])
   oval(pen, "#ff8324", 0.0, 0.0, 0.88, 0.58)
-  oval(pen, "#ffc27a", 0.08, 0.28, 0.58, 0.26)
-  polygon(pen, "#e8640f", [(0.2, 0.15), (-0.25, 0.3 + flick), (-0.05, 0.55 + flick)])
+  oval(pen, "#ff9c45", 0.0, 0.26, 0.66, 0.3)
+  polygon(pen, "#ffb35c", [(0.2, 0.35), (-0.35, 0.62 + flick), (-0.05, 0.85 + flick)])
   draw_eye(pen, 0.52, -0.12)
 }
 

@@ -43,6 +43,13 @@ fn Picture.draw_tank(self, pen: Pen, index: Size) {
   aquarium = @aquarium(index)
   aquarium.draw_inside(pen)
   fish.draw(pen, aquarium)
+  if solver.meets_marks(@shop, @marks) and aquarium.cups > 0.0 {
+    splash.draw_bubbles(pen, aquarium, Point {
+      x: aquarium.rect.middle(),
+      y: aquarium.rect.bottom(),
+    })
+  }
+
   aquarium.draw_glass(pen)
   match @forecast {
     some(:settles(next)) => aquarium.draw_forecast(pen, next.tanks[index].cups)

@@ -46,7 +46,7 @@ fn draw_floor(pen: Pen, layout: Layout) {
 
 fn draw_lamp(pen: Pen, rect: Rect, notch: F64) {
   size = min(notch * 0.42, rect.width * 0.25)
-  (x, y) = (rect.middle(), max(size, rect.top - notch * 2.4))
+  (x, y) = (rect.middle(), max(size, rect.top - notch * 3.3))
   pen.fill_style = fade(pen, y, rect.bottom(), "#ffe3a32b", "#ffe3a300")
   pen.begin_path()
   pen.line_to(x - size, y)
