@@ -1,33 +1,57 @@
+// The page: a header, the shelves, and the counter below them.
+import browser
 import icons { Icon }
+import widgets/toasts
 import ./commands
 import ./counter { Counter }
+import ./help { Help }
 import ./picker { Picker, WinCard }
 import ./play
 import ./stage { Stage }
 
-view Page() {
-  var is_picking = false
+type Panel = picker | help
 
+var panel: Panel? = none
+
+action share() {
+  skip if running
+
+  if await Clipboard.write(window.location.href) {
+    toasts.show("A link to this puzzle was copied.", kind: :success)
+  } else {
+    toasts.show("This browser wouldn't copy the link. The address bar has it.")
+  }
+}
+
+view Page() {
   <main class="dark" on.keydown={commands.press(event)}>
-    <header>
-      <hgroup>
-        <h1>"Siphons in the Fish Shop"</h1>
-        <h2>{play.choice.title()}</h2>
-      </hgroup>
-      <dl class="score">
-        <div class="moves"><dt>"Moves"</dt><dd>{play.game.now.moves}</dd></div>
-        <div class="par"><dt>"Par"</dt><dd>{play.game.puzzle.par()}</dd></div>
-      </dl>
-      <nav>
-        <button class="ghost" on.click={@is_picking = true}>
-          <Icon name={icons.layout_grid}/>"Puzzles"
-        </button>
-      </nav>
-    </header>
+    <Header/>
     <Stage>
       if play.is_won { <WinCard/> }
     </Stage>
     <Counter/>
-    if @is_picking { <Picker on.close={@is_picking = false}/> }
+    if @panel == :picker { <Picker on.close={@panel = none}/> }
+    if @panel == :help { <Help on.close={@panel = none}/> }
+    <toasts.ToastList/>
   </main>
+}
+
+view Header() {
+  <header>
+    <hgroup>
+      <h1>"Siphons in the Fish Shop"</h1>
+      <h2>{play.choice.title()}</h2>
+    </hgroup>
+    <dl class="score">
+      <div class="moves"><dt>"Moves"</dt><dd>{play.game.now.moves}</dd></div>
+      <div class="par"><dt>"Par"</dt><dd>{play.game.puzzle.par()}</dd></div>
+    </dl>
+    <nav>
+      <button class="ghost" on.click={@panel = :picker}>
+        <Icon name={icons.layout_grid}/>"Puzzles"
+      </button>
+      <button class="ghost" on.click={share()}><Icon name={icons.link}/>"Share"</button>
+      <button class="ghost" on.click={@panel = :help}><Icon name={icons.life_buoy}/>"Help"</button>
+    </nav>
+  </header>
 }

@@ -38,3 +38,20 @@ test "the page says when too much water has run down, until that's undone" {
   player.tab.click("Undo")
   expect player.message().starts_with("Water can't climb")
 }
+
+test "the help lists the keys, which do nothing to the shop while it's open" {
+  player = open_puzzle("job-1")
+  player.tab.click("Help")
+  player.tab.click(css("summary"))
+  expect player.tab.has_text(css("dialog"), "Pick up the next hose end")
+  player.tab.press("e")
+  player.tab.press("escape")
+  expect not player.tab.is_visible(css("dialog")) and player.message().starts_with("Drag the hose")
+}
+
+test "sharing copies a link to this puzzle" {
+  tab = open_tab("/?puzzle=small-77")
+  tab.click("Share")
+  expect tab.copied()?.ends_with("/?puzzle=small-77") == true
+  expect tab.has_text(css(".toast"), "A link to this puzzle was copied.")
+}
