@@ -16,6 +16,7 @@ main {
 main > header { display: flex; align-items: center; gap: 8px; padding: 8px 20px }
 main > header hgroup { flex: 1; min-width: 0; gap: 0 }
 main > header nav { display: flex; gap: 2px }
+main > header nav [aria-pressed]:not(:hover) { background: none; color: inherit }
 main > header h2 { margin: 0; color: #fff3d1; font-size: 1.4rem; line-height: 1.2 }
 
 h1 {

@@ -7,6 +7,7 @@ import ./counter { Counter }
 import ./help { Help }
 import ./picker { Picker, WinCard }
 import ./play
+import ./sound
 import ./stage { Stage }
 
 type Panel = picker | help
@@ -51,6 +52,9 @@ view Header() {
         <Icon name={icons.layout_grid}/>"Puzzles"
       </button>
       <button class="ghost" on.click={share()}><Icon name={icons.link}/>"Share"</button>
+      <button class="ghost" aria-pressed={sound.is_on} on.click={sound.toggle()}>
+        <Icon name={if sound.is_on { icons.volume_2 } else { icons.volume_x }}/>"Sound"
+      </button>
       <button class="ghost" on.click={@panel = :help}><Icon name={icons.life_buoy}/>"Help"</button>
     </nav>
   </header>

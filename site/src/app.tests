@@ -55,3 +55,11 @@ test "sharing copies a link to this puzzle" {
   expect tab.copied()?.ends_with("/?puzzle=small-77") == true
   expect tab.has_text(css(".toast"), "A link to this puzzle was copied.")
 }
+
+test "the sound stays off after a reload" {
+  tab = open_tab("/")
+  expect tab.attribute("Sound", "aria-pressed") == "true"
+  tab.click("Sound")
+  tab.reload()
+  expect tab.attribute("Sound", "aria-pressed") == "false"
+}

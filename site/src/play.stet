@@ -4,8 +4,9 @@ import router
 import ./rules/catalog { Choice }
 import ./rules/game { Game }
 import ./rules/playback { Playback }
-import ./rules/shop { Move, Refusal }
+import ./rules/shop { Move, Refusal, Shop }
 import ./scores
+import ./sound
 
 const milliseconds_per_beat = 300.0
 
@@ -66,6 +67,7 @@ pub fn make(move: Move) {
   before = @shop
   is_counted = @game.play(move) catch reason {
     @refusal = reason
+    sound.refuse()
     return
   }
 
@@ -87,9 +89,28 @@ task run_water {
 }
 
 fn advance(beats: F64) {
+  before = @shown
   if edit @playback is some(running) {
     if not running.advance(beats) { @playback = none }
   }
+
+  sound_changes(before, @shown)
+}
+
+fn sound_changes(before: Shop, after: Shop) {
+  for i, tank in after.tanks {
+    if tank.cups > before.tanks[i].cups { sound.drip(tank.cups) }
+  }
+
+  for i, hose in after.hoses {
+    if before.hoses[i].is_filled and not hose.is_filled { sound.gurgle() }
+  }
+}
+
+task cheer {
+  run while @is_won
+
+  sound.cheer()
 }
 
 pub fn undo() {
