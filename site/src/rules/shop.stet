@@ -77,10 +77,29 @@ pub fn Shop.run_hose(edit self, index: Size) -> Side? {
     }
   }
 
+  // Only this hose's two tanks change, by one cup, and the end that draws it was under water.
+  claim if succeeds and result is some(drawing) {
+    intake = was.hoses[index].spot(drawing)
+    outlet = was.hoses[index].spot(opposite(drawing))
+    was.tanks[intake.tank].covers(intake.notch) and every i, tank in was.tanks {
+      gain = if i == intake.tank { -1 } else if i == outlet.tank { 1 } else { 0 }
+      @tanks[i].cups == tank.cups + gain
+    }
+  }
+
   // A stopped hose carries nothing, and running water never starts one again.
   claim if not was.hoses[index].is_filled { identical(self, was) }
   claim only_stops(was.hoses, @hoses)
   claim has_only_sunk(was, self)
+
+  // It fails just when the cup that's due would strand a fish or spill.
+  claim fails
+    == (was.hoses[index].drawing_side(was.tanks) is some(due)
+      and (not was.tanks[was.hoses[index].spot(due).tank].can_spare_a_cup()
+        or was.tanks[was.hoses[index].spot(opposite(due)).tank].is_full()))
+
+  // A hose rests only if it has nothing to carry, and every cup uses up energy. So the shop
+  // settles.
   claim if succeeds {
     (result is none) == (was.hoses[index].drawing_side(was.tanks) is none)
   }
