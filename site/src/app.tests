@@ -63,3 +63,29 @@ test "the sound stays off after a reload" {
   tab.reload()
   expect tab.attribute("Sound", "aria-pressed") == "false"
 }
+
+test "a chain carries water through a tank, and the forecast names every tank in it" {
+  player = open_puzzle("job-6")
+  player.drag((2, 3), (0, 0), hose: 1)
+  expect player.cups() == ["2 → 4", "8 → 10", "8 → 4"]
+  expect player.tab.texts(css(".hose")) == ["C4 dry A1", "B2 filled A0"]
+  player.hold((2, 4), (2, 2))
+  expect player.message()
+    == "In tank C, notch 2: A rises to 4, B rises to 10, C falls to 4, and this hose sucks air."
+  player.tab.pointer_up()
+  expect not player.tab.is_visible(css(".win"))
+  player.settle()
+  expect player.tab.texts(css(".win div")) == ["Solved in 2 moves It can't be done in fewer."]
+}
+
+test "a move that would spill a tank is refused" {
+  player = open_puzzle("job-8")
+  player.drag((2, 1), (0, 1))
+  expect player.message() == "Refused! That would make tank B overflow."
+  expect player.cups() == ["11 → 4", "5 → 9", "6 → 10", "8 → 7"] and player.moves() == "0"
+}
+
+test "random clicks and keys never break the page" {
+  set_time_limit(240s)
+  open_puzzle("job-6").tab.run_random_steps(40)
+}
