@@ -25,6 +25,12 @@ var listener = shortcuts.Listener()
 
 // A key whose command isn't available is left to the browser, so Enter can still press a button.
 pub fn press(key: KeyEvent) {
+  // An Enter that's held down would otherwise pick an end up and let go of it, over and over.
+  if key.repeat and key.key == "Enter" {
+    key.prevent_default()
+    return
+  }
+
   available =
     Command.all.filter(command => is_available(command)).map(command => command.shortcut())
   if @listener.press(key, available) is some(command) { run(command) }

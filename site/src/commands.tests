@@ -60,3 +60,27 @@ test "a hint finds a way on from a detour" {
   player.tab.press("h")
   expect player.message() == "Hint: move the orange end in tank B to tank B, notch 2."
 }
+
+test "a hint says to go back when the marks are too far off" {
+  player = open_puzzle("job-7")
+  player.drag((3, 4), (1, 2))
+  player.tab.click("Hint")
+  expect player.message() == "Hint: there's no way to finish within 3 moves from here. Try Undo."
+}
+
+test "an Enter that's held down picks an end up, and doesn't also let go of it" {
+  player = open_puzzle("job-2")
+  player.tab.focus("Orange end in tank B, notch 0")
+  player.tab.key_down("enter")
+  player.tab.key_repeat("enter")
+  player.tab.key_up("enter")
+  expect player.moves() == "0" and player.message().starts_with("In tank B, notch 0")
+}
+
+test "the arrows bring back an end that the mouse has pulled out of the tanks" {
+  player = open_puzzle("job-1")
+  player.tab.press("e")
+  player.tab.point_at(css("canvas"), 5.0, 5.0)
+  player.tab.press("up")
+  expect player.message().starts_with("In tank B, notch 2")
+}

@@ -43,14 +43,20 @@ pub fn pick_up_next() {
 
 // Carries the held end to the next tank in a direction, passing over the one with its other end.
 pub fn carry(step: Int) {
-  Move { end, to } = @move else return
+  Move { end, to } = move_for_keys() else return
   taken = play.shop.hoses[end.hose].spot(opposite(end.side)).tank
   next = if to.tank + step == taken { taken + step } else { to.tank + step }
   if 0 <= next < play.shop.tanks.size { aim_within(next, to.notch) }
 }
 
 pub fn raise(notches: Int) {
-  if @move is some(move) { aim_within(move.to.tank, move.to.notch + notches) }
+  if move_for_keys() is some(move) { aim_within(move.to.tank, move.to.notch + notches) }
+}
+
+// If the held end is in the air, the arrow keys go on from where it was picked up.
+fn move_for_keys() -> Move? {
+  end = (try @grip).end
+  @move else Move { end, to: play.shop.spot(end) }
 }
 
 fn aim_within(tank: Size, notch: Int) {
