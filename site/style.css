@@ -40,3 +40,7 @@ h3 { color: #fff3d1 }
   main > header nav { flex-basis: 100%; justify-content: space-between }
   .score { margin: 0 }
 }
+
+@media (max-height: 480px) {
+  main > header { padding-block: 2px }
+}

@@ -66,3 +66,8 @@ footer {
   .hose button { width: 34px; height: 34px }
   .hose small { width: 32px }
 }
+
+@media (max-height: 480px) and (min-width: 641px) {
+  footer { gap: 0 16px; padding-block: 2px }
+  .message { height: 1.8em }
+}

@@ -1,6 +1,6 @@
 .stage {
   position: relative;
-  min-height: 300px;
+  min-height: 240px;
   overflow: hidden;
   user-select: none;
   -webkit-user-select: none;

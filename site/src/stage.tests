@@ -78,8 +78,9 @@ test "a held end shades the water that would go, or reddens the tank that it wou
   expect player.color_in(0, 3.5, 1.0).r < 255
 }
 
-test "the largest shop and its buttons fit a small phone" {
-  player = open_puzzle("job-10", width: 360, height: 640)
+test "the largest shop and its buttons fit a small phone, either way up" {
+  (width, height) = each((360, 640), (740, 360))
+  player = open_puzzle("job-10", width: width, height: height)
   expect not player.tab.overflows_horizontally(css("html"))
-  expect player.tab.bounding_box(css("main")).height == 640.0
+  expect player.tab.bounding_box(css("main")).height == F64(height)
 }
