@@ -84,3 +84,18 @@ test "the largest shop and its buttons fit a small phone, either way up" {
   expect not player.tab.overflows_horizontally(css("html"))
   expect player.tab.bounding_box(css("main")).height == F64(height)
 }
+
+test "the red stripe is as deep as the goldfish needs, and the snail has none" {
+  player = open_puzzle("job-1")
+  red = TestColor { r: 255, g: 107, b: 107, a: 255 }
+  expect player.color_in(1, 1.8, 0.026) == red and player.color_in(1, 2.2, 0.026) != red
+  expect player.color_in(0, 0.3, 0.017) != red
+}
+
+test "an end is drawn where it was hung, and goes back after a refusal" {
+  player = open_puzzle("job-1")
+  orange = TestColor { r: 255, g: 145, b: 71, a: 255 }
+  player.drag((1, 1), (1, 3))
+  player.drag((1, 3), (1, 0))
+  expect player.color_in(1, 3.0, 0.56) == orange and player.color_in(1, 1.0, 0.56) != orange
+}
