@@ -50,9 +50,17 @@ pub fn Tank.of(
   Tank { shelf, height, width, resident, cups }
 }
 
-pub fn Tank.is_full(self) -> Bool { @cups == @height * @width.cups_per_notch }
+pub fn Tank.is_full(self) -> Bool {
+  claim result == (@surface() + @width.sixths_per_cup > @elevation(@height))
 
-pub fn Tank.can_spare_a_cup(self) -> Bool { @cups > @resident.depth_needed * @width.cups_per_notch }
+  @cups == @height * @width.cups_per_notch
+}
+
+pub fn Tank.can_spare_a_cup(self) -> Bool {
+  claim result == (@surface() - @width.sixths_per_cup >= @elevation(@resident.depth_needed))
+
+  @cups > @resident.depth_needed * @width.cups_per_notch
+}
 
 pub fn Tank.add_cup(edit self) {
   proved require not @is_full()
