@@ -18,6 +18,19 @@ test "a link opens the puzzle that it names, and a broken one opens the first jo
   expect tab.texts(css("h2")) == ["1. Opening time"]
 }
 
+// links.tests pins these as native code, and the page grows them in JavaScript.
+test "a link gives the same small, large or daily shop in a browser" {
+  tab = open_tab("/?puzzle=small-77")
+  expect tab.texts(css(".cups")) == ["2 → 8", "13 → 6", "6 → 7"]
+  expect tab.texts(css(".hose")) == ["C4 dry B0"]
+  tab.visit("/?puzzle=large-999999")
+  expect tab.texts(css(".cups")) == ["13 → 9", "9 → 7", "14 → 9", "5 → 13", "5 → 8"]
+  expect tab.texts(css(".hose")) == ["E0 dry A3", "D1 dry B0"]
+  tab.visit("/?puzzle=day-2027-01-08")
+  expect tab.texts(css(".cups")) == ["9 → 6", "5 → 6", "3 → 9", "7 → 3"]
+  expect tab.texts(css(".hose")) == ["A0 dry B1", "A3 dry B0"]
+}
+
 test "undo, redo and restart move through the game" {
   player = open_puzzle("job-1")
   player.drag((1, 1), (1, 3))

@@ -23,10 +23,3 @@ test "random shops have the par of their size" {
   size = ShopSize.all[each(0..3)]
   expect Choice.random(size, each(0, 1, 4242, 999_999)).puzzle().par() == size.recipe.par
 }
-
-// Saved scores and shared links rely on this.
-test "a code goes on giving the same puzzle" {
-  puzzle = Choice.random(:medium, 6).puzzle()
-  expect puzzle.start.levels() == [11, 5, 6, 8]
-  expect puzzle.marks.map(tank => Int(tank.cups)) == [4, 9, 10, 7]
-}
