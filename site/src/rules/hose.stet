@@ -1,4 +1,5 @@
 // One hose, and what it would do between the two tanks that it hangs in.
+import ./rulebook
 import ./tank { Notches, Tank }
 
 pub type Side = first | second
@@ -7,6 +8,8 @@ pub table opposite(side: Side) -> Side {
   :first  => :second
   :second => :first
 }
+
+claim every side: Side { opposite(side) != side }
 
 // Where a hose end hangs: in which tank, and how many notches above that tank's floor.
 pub data Spot { tank: Size, notch: Notches }
@@ -20,6 +23,8 @@ pub fn Hose.spot(self, side: Side) -> Spot {
 
 // The intake is the end under the higher surface. Between level surfaces, both ends are intakes.
 pub fn Hose.has_uncovered_intake(self, tanks: [Tank]) -> Bool {
+  claim result == not rulebook.is_intake_covered(self, tanks)
+
   one = tanks[@first.tank]
   other = tanks[@second.tank]
   (one.surface() >= other.surface() and not one.covers(@first.notch))
@@ -28,6 +33,8 @@ pub fn Hose.has_uncovered_intake(self, tanks: [Tank]) -> Bool {
 
 // The end that would draw in a cup now, or none if the hose is at rest.
 pub fn Hose.drawing_side(self, tanks: [Tank]) -> Side? {
+  claim every side: Side { (result == side) == rulebook.is_due(self, side, tanks) }
+
   if not @is_filled { return none }
   if runs_downhill(tanks, @first, @second) { return :first }
   if runs_downhill(tanks, @second, @first) { return :second }

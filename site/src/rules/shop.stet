@@ -1,5 +1,6 @@
 // The tanks and their hoses. Only this file can change them, a cup or a hose end at a time.
 import ./hose { Hose, Side, Spot, opposite }
+import ./rulebook
 import ./tank { Notches, Tank, energy, water_above }
 
 // One end of one hose.
@@ -49,6 +50,27 @@ pub fn Shop.hang(edit self, move: Move) {
       and @hoses[move.end.hose].spot(opposite(move.end.side))
         == (old @hoses)[move.end.hose].spot(opposite(move.end.side))
   }
+
+  // The hose is left filled if its intake is covered, and dry if not, whichever it was before.
+  claim if succeeds {
+    @hoses[move.end.hose].is_filled == rulebook.is_intake_covered(@hoses[move.end.hose], @tanks)
+  }
+
+  // It refuses just an end or a spot that isn't there, and the tank that the other end is in.
+  spec is_there = move.end.hose < old @hoses.size
+    and move.to.tank < old @tanks.size
+    and move.to.notch < (old @tanks)[move.to.tank].height
+  spec is_taken =
+    is_there and move.to.tank == (old @hoses)[move.end.hose].spot(opposite(move.end.side)).tank
+  claim if not is_there {
+    fails :no_such_spot
+  } else if is_taken {
+    fails :same_tank
+  } else {
+    succeeds
+  }
+
+  claim if fails { identical(self, old self) }
 
   Move { end, to } = move
   if end.hose >= @hoses.size or to.tank >= @tanks.size { fail Refusal.no_such_spot }
