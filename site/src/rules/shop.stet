@@ -1,6 +1,6 @@
 // The tanks and their hoses. Only this file can change them, a cup or a hose end at a time.
 import ./hose { Hose, Side, Spot, opposite }
-import ./rulebook
+import ./rulebook { state_of }
 import ./tank { Notches, Tank, energy, water_above }
 
 // One end of one hose.
@@ -72,6 +72,10 @@ pub fn Shop.hang(edit self, move: Move) {
 
   claim if fails { identical(self, old self) }
 
+  spec ruled = rulebook.after_hanging(state_of(old self), move)
+  claim if succeeds { state_of(self) == ruled }
+  claim if fails refusal { ruled fails refusal }
+
   Move { end, to } = move
   if end.hose >= @hoses.size or to.tank >= @tanks.size { fail Refusal.no_such_spot }
   if to.notch >= @tanks[to.tank].height { fail Refusal.no_such_spot }
@@ -132,6 +136,10 @@ pub fn Shop.run_hose(edit self, index: Size) -> Side? {
     identical(self, was)
   }
 
+  spec ruled = rulebook.after_turn(state_of(was), index)
+  claim if succeeds { state_of(self) == ruled }
+  claim if fails refusal { ruled fails refusal }
+
   side = try @hoses[index].drawing_side(@tanks)
   source = @hoses[index].spot(side).tank
   sink = @hoses[index].spot(opposite(side)).tank
@@ -140,6 +148,9 @@ pub fn Shop.run_hose(edit self, index: Size) -> Side? {
 
   @tanks[source].remove_cup()
   @tanks[sink].add_cup()
+  spec poured = rulebook.after_cup(state_of(was), source, sink)
+  prove ruled == poured
+  prove @tanks == poured.tanks
   let_air_in(edit @hoses, @tanks)
   side
 }
@@ -161,6 +172,8 @@ pub spec fn only_stops(before: [Hose], after: [Hose]) -> Bool {
 }
 
 fn let_air_in(edit hoses: List<Hose>, tanks: [Tank]) {
+  claim hoses == rulebook.with_air_let_in(old hoses, tanks)
+
   for edit hose in hoses {
     if hose.is_filled and hose.has_uncovered_intake(tanks) { hose.is_filled = false }
   }

@@ -87,6 +87,12 @@ pub fn Tank.covers(self, notch: Notches) -> Bool {
   @cups > notch * @width.cups_per_notch
 }
 
+pub spec fn Tank.holding(self, cups: Int) -> Tank {
+  require @resident.depth_needed * @width.cups_per_notch <= cups <= @height * @width.cups_per_notch
+
+  Tank { ..self, cups }
+}
+
 pub spec fn Tank.is_built_like(self, other: Tank) -> Bool {
   @shelf == other.shelf
     and @height == other.height
