@@ -14,10 +14,17 @@ pub type Game {
 }
 
 pub fn Game.new(take puzzle: Puzzle) -> Game {
+  claim result.puzzle == old puzzle and result.now == Position { shop: old puzzle.start, moves: 0 }
+
   Game { now: Position { shop: puzzle.start }, puzzle, history: undo.History<Position>.new() }
 }
 
-pub fn Game.is_solved(self) -> Bool { solver.meets_marks(@now.shop, @puzzle.marks) }
+pub fn Game.is_solved(self) -> Bool {
+  claim result == (@now.shop.tanks == @puzzle.marks)
+
+  solver.meets_marks(@now.shop, @puzzle.marks)
+}
+
 pub fn Game.is_lost(self) -> Bool { solver.has_sunk_too_far(@now.shop, @puzzle.marks) }
 
 // Returns false, and counts no move, if the shop would end up just as it is.
@@ -29,6 +36,12 @@ pub fn Game.play(edit self, move: Move) -> Bool {
   }
 
   claim total_cups(@now.shop) == total_cups(old @now.shop)
+  claim @puzzle == old @puzzle
+
+  // The new shop is the one that the move gives, and the game refuses just what the shop does.
+  claim if succeeds { @now.shop == flow.after(old @now.shop, move) }
+  claim if fails refusal { flow.after(old @now.shop, move) fails refusal }
+  claim if succeeds { result == (@now.shop != old @now.shop) }
 
   shop = flow.after(@now.shop, move)
   if shop == @now.shop { return false }
@@ -38,6 +51,13 @@ pub fn Game.play(edit self, move: Move) -> Bool {
 
 // Starting over is a step like any other, so it can be undone.
 pub fn Game.restart(edit self) {
+  claim @puzzle == old @puzzle
+  claim if old @now.moves > 0 {
+    @now == Position { shop: @puzzle.start, moves: 0 }
+  } else {
+    identical(self, old self)
+  }
+
   if @now.moves > 0 { @step_to(Position { shop: @puzzle.start }) }
 }
 
@@ -65,7 +85,12 @@ pub fn Game.hint(self) -> Move? {
 
 pub type Stars = Int where 1 <= it <= 3
 
-pub fn Game.stars(self) -> Stars { stars_for(@now.moves, @puzzle.par()) }
+pub fn Game.stars(self) -> Stars {
+  claim (result == 3) == (@now.moves <= @puzzle.par())
+  claim (result == 1) == (@now.moves - @puzzle.par() > 2)
+
+  stars_for(@now.moves, @puzzle.par())
+}
 
 // A solved puzzle earns three stars at par, two within two moves of it, and otherwise one.
 fn stars_for(moves: Int, par: Int) -> Stars {

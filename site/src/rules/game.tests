@@ -1,5 +1,6 @@
 import ./catalog { Choice }
 import ./helpers { move_of }
+import ./hose { Side }
 import ./shop { Refusal }
 
 // In the first job, tank 1 has a goldfish, and has to drain from notch 4 to notch 2.
@@ -26,6 +27,47 @@ test "undo and redo bring back the water and the count, even across a restart" {
   expect game.now.shop.levels() == [4, 6] and game.now.moves == 1
   game.redo()
   expect game.is_solved()
+}
+
+const two_hoses = Choice.job(6).puzzle()
+
+type Step = play(u8) | undo | redo | restart
+
+// The history is private to extra/undo, so no claim can say what it holds.
+test "any mix of moves, undos, redos and restarts agrees with a plain list" (steps: List<Step>) {
+  set_time_limit(120s)
+  var game = Game(two_hoses)
+  start = Position { shop: two_hoses.start }
+  var positions: List<Position> = [start], at = 0
+  for step in steps {
+    var next = copy positions[at]
+    match step {
+      :play(pick) => {
+        move = move_of(pick % 2, Side.all[pick / 2 % 2], pick / 4 % 3, pick / 12 % 5)
+        _ = game.play(move) catch _ {}
+        if flow.forecast(next.shop, move) is :settles(shop) and shop != next.shop {
+          next = Position { shop, moves: next.moves + 1 }
+        }
+      }
+      :restart => {
+        game.restart()
+        next = start
+      }
+      :undo => game.undo()
+      :redo => game.redo()
+    }
+
+    if next != positions[at] {
+      positions.truncate(at + 1)
+      positions.push(next)
+      at += 1
+    }
+
+    if step == :undo and at > 0 { at -= 1 }
+    if step == :redo and at < positions.size - 1 { at += 1 }
+    expect game.now == positions[at] and game.puzzle == two_hoses
+    expect game.can_undo() == (at > 0) and game.can_redo() == (at < positions.size - 1)
+  }
 }
 
 expect [3, 4, 5, 6].map(moves => stars_for(moves, 3)) == [3, 2, 2, 1]
