@@ -2,7 +2,11 @@
 // notch, and checks each cup after it has been poured.
 import random
 import ./arrangement { arrange }
+import ./catalog { Choice, ShopSize, job_count }
 import ./flow
+import ./helpers { move_of }
+import ./hose { Side }
+import ./puzzle { Puzzle, Recipe, generate }
 import ./shop { Move, Shop }
 import ./solver
 
@@ -68,8 +72,7 @@ fn Model.pour(edit self, index: Int) {
 }
 
 // Returns none for a move that should be refused.
-fn model_after(shop: Shop, move: Move) -> Model? {
-  var model = model_of(shop)
+fn model_after(take model: Model, move: Move) -> Model? {
   edit tube = model.tubes[move.end.hose]
   tube.jars[Int(move.end.side)] = move.to.tank
   tube.notches[Int(move.end.side)] = move.to.notch
@@ -86,17 +89,36 @@ fn model_after(shop: Shop, move: Move) -> Model? {
   }
 }
 
+// Each end can go to any notch below the rim of any jar but the one that its other end is in.
+fn Model.moves(self) -> List<Move> {
+  var moves = List<Move>()
+  for index, tube in @tubes {
+    for end in 0..2 {
+      for to, jar in @jars {
+        if to == tube.jars[1 - end] { continue }
+        for notch in 0..jar.most / jar.per_notch {
+          moves.push(move_of(index, Side.all[end], to, notch))
+        }
+      }
+    }
+  }
+
+  moves
+}
+
 test "every move along a random game ends as it does in the model" (seed: u16) {
   set_time_limit(120s)
   var rng = random.new(seed)
   var shop = arrange(edit rng, 2 + Int(seed) % 4, 1 + Int(seed) % 3)
   for _ in 0..6 {
     var accepted: List<Shop> = [shop]
-    for move in solver.possible_moves(shop) {
+    model = model_of(shop)
+    expect Set.of(solver.possible_moves(shop)) == Set.of(model.moves())
+    for move in model.moves() {
       match flow.forecast(shop, move) {
-        :refused(_) => { expect model_after(shop, move) is none }
+        :refused(_) => { expect model_after(model, move) is none }
         :settles(next) => {
-          expect model_after(shop, move) == model_of(next)
+          expect model_after(model, move) == model_of(next)
           accepted.push(next)
         }
       }
@@ -104,4 +126,55 @@ test "every move along a random game ends as it does in the model" (seed: u16) {
 
     shop = accepted[rng.below(accepted.size)]
   }
+}
+
+fn Model.cups(self) -> List<Int> { @jars.map(jar => jar.cups) }
+
+// Tries every move from every position within reach, and gives up on none as the solver does.
+fn can_reach(start: Model, cups: [Int], moves: Int) -> Bool {
+  var reached = Set.of([start])
+  for moves_left in reverse 0..moves {
+    for model in reached.keys() {
+      for move in model.moves() {
+        next = model_after(model, move) else continue
+        if next.cups() == cups { return true }
+        if moves_left > 0 { reached.add(next) }
+      }
+    }
+  }
+
+  start.cups() == cups
+}
+
+fn expect_par(puzzle: Puzzle, par: Int) {
+  marks = puzzle.marks.map(tank => Int(tank.cups))
+  var model = model_of(puzzle.start)
+  expect puzzle.par() == par and puzzle.solution.size == par
+  expect not can_reach(model, marks, par - 1)
+
+  for made, move in puzzle.solution {
+    // A search that never found anything would pass above, so it has to find the way from here.
+    if made > 0 { expect can_reach(model, marks, par - made) }
+    expect model.moves().has(move)
+    model = model_after(model, move) else panic("the model refuses the solution")
+  }
+
+  expect model.cups() == marks
+}
+
+test "in the model, every job can be solved in par, and in no fewer moves" {
+  set_time_limit(240s)
+  number = each(1..=job_count)
+  expect_par(Choice.job(number).puzzle(), [1, 1, 2, 3, 3, 2, 4, 3, 3, 3, 4, 4][number - 1])
+}
+
+test "in the model, a random shop can be solved in par, and in no fewer moves" {
+  set_time_limit(240s)
+  (size, par) = each((ShopSize.small, 3), (ShopSize.medium, 3), (ShopSize.large, 4))
+  expect_par(Choice.random(size, each(0, 1, 2, 3, 4242, 999_999)).puzzle(), par)
+}
+
+test "in the model, a shop with three hoses can be solved in par, and in no fewer moves" {
+  set_time_limit(240s)
+  expect_par(generate(Recipe { tanks: each(4, 5), hoses: 3, par: 3 }, each(0..6)), 3)
 }
