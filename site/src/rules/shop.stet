@@ -33,7 +33,14 @@ pub fn Shop.new(take tanks: List<Tank>, take hoses: List<Hose>) -> Shop {
 pub fn Shop.spot(self, end: End) -> Spot { @hoses[end.hose].spot(end.side) }
 
 pub fn Shop.ends(self) -> List<End> {
-  List.filled_by(@hoses.size * 2, i => End { hose: i / 2, side: Side.all[i % 2] })
+  claim every end: End { result.has(end) == (end.hose < @hoses.size) }
+
+  ends = List.filled_by(@hoses.size * 2, i => End { hose: i / 2, side: Side.all[i % 2] })
+  prove every end: End {
+    if end.hose < @hoses.size { ends[end.hose * 2 + Int(end.side)] == end }
+  }
+
+  ends
 }
 
 // How many cups each tank holds.

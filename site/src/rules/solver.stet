@@ -1,6 +1,7 @@
 // Finds the shortest way to the marks. The marks are given as the tanks as they should end up.
 import ./flow
 import ./hose { Spot, opposite }
+import ./rulebook
 import ./shop { Move, Shop, has_only_sunk }
 import ./tank { Tank, water_above }
 
@@ -25,14 +26,41 @@ pub proof fn sunk_for_good(shop: Shop, later: Shop, marks: [Tank]) {
   claim has_sunk_too_far(later, marks) and not meets_marks(later, marks)
 }
 
+pub spec fn can_hang(shop: Shop, move: Move) -> Bool {
+  rulebook.after_hanging(rulebook.state_of(shop), move) succeeds
+}
+
 // Every place that an end could be hung, though the flow that follows may be refused.
 pub fn possible_moves(shop: Shop) -> List<Move> {
+  claim every move: Move { result.has(move) == can_hang(shop, move) }
+
   var moves = List<Move>()
-  for end in shop.ends() {
+  ends = shop.ends()
+  for at, end in ends {
+    invariant every move: Move {
+      moves.has(move) == (can_hang(shop, move) and ends[..at].has(move.end))
+    }
+
+    spec for_other_ends = moves
     taken = shop.hoses[end.hose].spot(opposite(end.side)).tank
     for index, tank in shop.tanks {
+      invariant every move: Move {
+        moves.has(move)
+          == (for_other_ends.has(move)
+            or (can_hang(shop, move) and move.end == end and move.to.tank < index))
+      }
+
       if index == taken { continue }
-      for notch in 0..tank.height { moves.push(Move { end, to: Spot { tank: index, notch } }) }
+      spec for_other_tanks = moves
+      for notch in 0..tank.height {
+        invariant every move: Move {
+          moves.has(move)
+            == (for_other_tanks.has(move)
+              or (move.end == end and move.to.tank == index and move.to.notch < notch))
+        }
+
+        moves.push(Move { end, to: Spot { tank: index, notch } })
+      }
     }
   }
 
