@@ -2,7 +2,7 @@
 // call its arithmetic: one slip would then change both.
 import ./hose { Hose, Side, Spot, opposite }
 import ./shop { Move, Refusal, Shop }
-import ./tank { Tank, energy }
+import ./tank { Notches, Tank, energy }
 
 // How high a tank's water would stand with some more cups, in sixths of a notch above the floor.
 pub spec fn level_with(tank: Tank, more_cups: Int) -> Int {
@@ -81,13 +81,21 @@ pub spec fn with_air_let_in(hoses: [Hose], tanks: [Tank]) -> [Hose] {
   hoses.map(hose => Hose { ..hose, is_filled: hose.is_filled and is_intake_covered(hose, tanks) })
 }
 
+// How many cups stand more than `height` notches above the floor of the shop.
+pub spec fn cups_over(tanks: [Tank], height: Notches) -> Int {
+  tanks.sum(tank => max(0, tank.cups - max(0, height - tank.shelf) * tank.width.cups_per_notch))
+}
+
+pub spec fn has_run_down(before: [Tank], after: [Tank]) -> Bool {
+  energy(after) < energy(before)
+    and every height: Notches { cups_over(after, height) <= cups_over(before, height) }
+}
+
 // In its turn, a hose carries one cup if one is due.
 pub spec fn after_turn(state: State, index: Int) -> State fails Refusal {
   opaque
 
-  claim if succeeds {
-    result == state or energy(result.tanks) < energy(state.tanks)
-  }
+  claim if succeeds { result == state or has_run_down(state.tanks, result.tanks) }
 
   hose = state.hoses.get(index) else return state
   if is_due(hose, :first, state.tanks) {
@@ -103,9 +111,7 @@ pub spec fn after_turn(state: State, index: Int) -> State fails Refusal {
 
 // The hoses `from..to` take a turn each, in order.
 pub spec fn after_turns(state: State, from: Int, to: Int) -> State fails Refusal {
-  claim if succeeds {
-    result == state or energy(result.tanks) < energy(state.tanks)
-  }
+  claim if succeeds { result == state or has_run_down(state.tanks, result.tanks) }
 
   if from >= to { state } else { after_turns(after_turn(state, from), from + 1, to) }
 }
@@ -113,11 +119,18 @@ pub spec fn after_turns(state: State, from: Int, to: Int) -> State fails Refusal
 // The hoses go on taking turns until a whole round changes nothing.
 pub spec fn settled(state: State) -> State fails Refusal {
   decreases energy(state.tanks)
+  claim if succeeds { result == state or has_run_down(state.tanks, result.tanks) }
 
   next = after_turns(state, 0, state.hoses.size)
   if next == state { state } else { settled(next) }
 }
 
 pub spec fn after_move(state: State, move: Move) -> State fails Refusal {
+  opaque
+
+  claim if succeeds {
+    result.tanks == state.tanks or has_run_down(state.tanks, result.tanks)
+  }
+
   settled(after_hanging(state, move))
 }

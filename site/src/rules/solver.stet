@@ -1,9 +1,12 @@
 // Finds the shortest way to the marks. The marks are given as the tanks as they should end up.
 import ./flow
 import ./hose { Spot, opposite }
-import ./rulebook
+import ./rulebook { state_of }
 import ./shop { Move, Shop, has_only_sunk }
+import ./solution { after_all, can_solve, is_shortest, spare_moves_do_no_harm, too_low_for_good }
 import ./tank { Tank, water_above }
+
+part proofs/solver
 
 pub fn meets_marks(shop: Shop, marks: [Tank]) -> Bool { shop.tanks == marks }
 
@@ -26,8 +29,21 @@ pub proof fn sunk_for_good(shop: Shop, later: Shop, marks: [Tank]) {
   claim has_sunk_too_far(later, marks) and not meets_marks(later, marks)
 }
 
+// That holds however many moves they go on to make.
+pub proof fn lost_for_good(shop: Shop, marks: [Tank], moves: Int) {
+  claim if has_sunk_too_far(shop, marks) { not can_solve(state_of(shop), marks, moves) }
+
+  prove every height in 1..=12 {
+    if water_above(shop.tanks, height) < water_above(marks, height) {
+      not can_solve(state_of(shop), marks, moves)
+    }
+  } by {
+    too_low_for_good(state_of(shop), marks, height, moves)
+  }
+}
+
 pub spec fn can_hang(shop: Shop, move: Move) -> Bool {
-  rulebook.after_hanging(rulebook.state_of(shop), move) succeeds
+  rulebook.after_hanging(state_of(shop), move) succeeds
 }
 
 // Every place that an end could be hung, though the flow that follows may be refused.
@@ -71,19 +87,69 @@ data Route { shop: Shop, moves: List<Move> }
 
 // Searches breadth first, and returns none if the marks can't be met within `limit` moves.
 pub fn shortest(start: Shop, marks: [Tank], limit: Int) -> List<Move>? {
+  claim match result {
+    some(moves) => is_shortest(state_of(start), marks, moves)
+    none => not can_solve(state_of(start), marks, limit)
+  }
+
+  claim if result is some(moves) { moves.size <= max(0, limit) }
+
   if meets_marks(start, marks) { return [] }
 
+  spec fewest = fewest_moves(start, marks, limit)
   var seen = Set<Shop>()
   var routes: List<Route> = [Route { shop: start, moves: [] }]
   for length in 1..=limit {
+    spec left = fewest - length
+
+    invariant every route in routes {
+      is_route(route, start, length - 1) and not can_solve(state_of(route.shop), marks, left)
+    }
+
+    invariant every shop in seen { not can_solve(state_of(shop), marks, left) }
+    invariant if fewest <= limit { can_finish(routes, marks, left + 1) }
+
     var longer = List<Route>()
-    for route in routes {
-      for move in possible_moves(route.shop) {
+    prove every shop in seen { not can_solve(state_of(shop), marks, left - 1) } by {
+      spare_moves_do_no_harm(state_of(shop), marks, left - 1, left)
+    }
+
+    for at, route in routes {
+      invariant every next in longer {
+        is_route(next, start, length) and not can_solve(state_of(next.shop), marks, left - 1)
+      }
+
+      invariant every shop in seen { not can_solve(state_of(shop), marks, left - 1) }
+      invariant can_finish(longer, marks, left)
+        or every shop in seen { not can_solve(state_of(shop), marks, left) }
+      invariant fewest > limit
+        or can_finish(longer, marks, left)
+        or every i in 0..at { not can_solve(state_of(routes[i].shop), marks, left + 1) }
+
+      moves = possible_moves(route.shop)
+      for tried, move in moves {
+        invariant every next in longer {
+          is_route(next, start, length) and not can_solve(state_of(next.shop), marks, left - 1)
+        }
+
+        invariant every shop in seen { not can_solve(state_of(shop), marks, left - 1) }
+        invariant can_finish(longer, marks, left)
+          or every shop in seen { not can_solve(state_of(shop), marks, left) }
+        invariant fewest > limit
+          or can_finish(longer, marks, left)
+          or every i in 0..tried { not leads_on(route.shop, moves[i], marks, left) }
+
         shop = flow.after(route.shop, move) catch _ { continue }
+        prove after_all(state_of(start), route.moves + [move]) == state_of(shop)
+        prove not can_solve(state_of(shop), marks, left - 1)
+        proof spare_moves_do_no_harm(state_of(start), marks, length - 1, fewest - 1)
         if meets_marks(shop, marks) { return route.moves + [move] }
+        proof lost_for_good(shop, marks, left)
         if length == limit or has_sunk_too_far(shop, marks) { continue }
         if seen.add(shop) { longer.push(Route { shop, moves: route.moves + [move] }) }
       }
+
+      proof no_way_on(route.shop, moves, marks, left)
     }
 
     routes = longer

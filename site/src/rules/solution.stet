@@ -1,0 +1,59 @@
+// What it means to solve a shop, by the rulebook alone. Nothing here knows how the solver searches.
+import ./rulebook { State, after_move, cups_over }
+import ./shop { Move }
+import ./tank { Notches, Tank }
+
+// Where some moves lead, or none if one of them is refused.
+pub spec fn after_all(start: State, moves: [Move]) -> State? {
+  last = moves.last() else return start
+  state = try after_all(start, moves[..moves.size - 1])
+  if after_move(state, last) returns next { next } else { none }
+}
+
+pub spec fn solves(start: State, marks: [Tank], moves: [Move]) -> Bool {
+  after_all(start, moves) is some(state) and state.tanks == marks
+}
+
+// Whether there's any way at all to meet the marks in this many moves, or fewer.
+pub spec fn can_solve(state: State, marks: [Tank], moves: Int) -> Bool {
+  decreases max(0, moves + 1)
+
+  if moves < 0 { return false }
+  state.tanks == marks or any move: Move {
+    after_move(state, move) returns next and can_solve(next, marks, moves - 1)
+  }
+}
+
+pub spec fn is_shortest(start: State, marks: [Tank], moves: [Move]) -> Bool {
+  solves(start, marks, moves) and not can_solve(start, marks, moves.size - 1)
+}
+
+pub proof fn spare_moves_do_no_harm(state: State, marks: [Tank], few: Int, more: Int) {
+  decreases max(0, few + 1)
+  claim if few <= more and can_solve(state, marks, few) { can_solve(state, marks, more) }
+
+  if 0 <= few <= more {
+    prove every next: State {
+      if can_solve(next, marks, few - 1) { can_solve(next, marks, more - 1) }
+    } by {
+      spare_moves_do_no_harm(next, marks, few - 1, more - 1)
+    }
+  }
+}
+
+// Once some height has less water above it than the marks need, no number of moves will do.
+pub proof fn too_low_for_good(state: State, marks: [Tank], height: Notches, moves: Int) {
+  require cups_over(state.tanks, height) < cups_over(marks, height)
+  decreases max(0, moves + 1)
+  claim not can_solve(state, marks, moves)
+
+  if moves >= 0 {
+    prove every next: State {
+      if cups_over(next.tanks, height) < cups_over(marks, height) {
+        not can_solve(next, marks, moves - 1)
+      }
+    } by {
+      too_low_for_good(next, marks, height, moves - 1)
+    }
+  }
+}
