@@ -2,7 +2,9 @@
 import extra/undo
 import ./flow
 import ./puzzle { Puzzle }
+import ./rulebook { state_of }
 import ./shop { Move, Shop, total_cups }
+import ./solution { after_all, begins_shortest_way, can_solve, each_move_is_best }
 import ./solver
 
 pub data Position { shop: Shop, moves: Int = 0 }
@@ -25,7 +27,15 @@ pub fn Game.is_solved(self) -> Bool {
   solver.meets_marks(@now.shop, @puzzle.marks)
 }
 
-pub fn Game.is_lost(self) -> Bool { solver.has_sunk_too_far(@now.shop, @puzzle.marks) }
+pub fn Game.is_lost(self) -> Bool {
+  claim every moves: Int {
+    if result { not can_solve(state_of(@now.shop), @puzzle.marks, moves) }
+  } by {
+    solver.lost_for_good(@now.shop, @puzzle.marks, moves)
+  }
+
+  solver.has_sunk_too_far(@now.shop, @puzzle.marks)
+}
 
 // Returns false, and counts no move, if the shop would end up just as it is.
 pub fn Game.play(edit self, move: Move) -> Bool {
@@ -74,13 +84,24 @@ pub const hint_depth = 3
 // The first move of a shortest way to the marks. Away from the puzzle's own solution, it's none if
 // that takes more than `hint_depth` moves.
 pub fn Game.hint(self) -> Move? {
+  spec now = state_of(@now.shop)
+  claim match result {
+    some(move) => any left: Size { begins_shortest_way(now, @puzzle.marks, move, left) }
+    none => @is_solved() or not can_solve(now, @puzzle.marks, hint_depth)
+  }
+
   var shop = copy @puzzle.start
-  for move in @puzzle.solution {
+  for made, move in @puzzle.solution {
+    invariant after_all(state_of(@puzzle.start), @puzzle.solution[..made]) == state_of(shop)
+
+    proof each_move_is_best(state_of(@puzzle.start), @puzzle.marks, @puzzle.solution, made)
     if shop == @now.shop { return move }
     shop = flow.after(shop, move) catch _ { panic("a puzzle's solution was refused") }
   }
 
-  (try solver.shortest(@now.shop, @puzzle.marks, hint_depth)).first()
+  way = try solver.shortest(@now.shop, @puzzle.marks, hint_depth)
+  proof each_move_is_best(now, @puzzle.marks, way, 0)
+  way.first()
 }
 
 pub type Stars = Int where 1 <= it <= 3

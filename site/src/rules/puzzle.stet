@@ -3,19 +3,45 @@
 import random { Rng }
 import ./arrangement { HoseCount, TankCount, arrange }
 import ./flow
+import ./rulebook { after_move, state_of }
 import ./shop { Move, Shop }
+import ./solution {
+  after_all, can_solve, is_shortest, made_moves_count, solves, spare_moves_do_no_harm,
+}
 import ./solver
 import ./tank { Tank }
 
 pub data Recipe { tanks: TankCount, hoses: HoseCount, par: Int }
 
-pub data Puzzle { start: Shop, marks: List<Tank>, solution: List<Move> }
+pub type Puzzle {
+  pub readonly start: Shop,
+  pub readonly marks: List<Tank>,
+  pub readonly solution: List<Move>,
+}
+  // There is no such value as a puzzle whose solution doesn't work, or can be beaten.
+  claim is_shortest(state_of(@start), @marks, @solution)
 
 // The fewest moves that solve it.
-pub fn Puzzle.par(self) -> Int { @solution.size }
+pub fn Puzzle.par(self) -> Int {
+  claim can_solve(state_of(@start), @marks, result)
+  claim not can_solve(state_of(@start), @marks, result - 1)
+
+  proof made_moves_count(state_of(@start), @marks, @solution, 0)
+  @solution.size
+}
+
+// The win card says "It can't be done in fewer", and no player can show it wrong.
+pub proof fn par_is_never_beaten(puzzle: Puzzle, moves: [Move]) {
+  require solves(state_of(puzzle.start), puzzle.marks, moves)
+  claim moves.size >= puzzle.par()
+
+  made_moves_count(state_of(puzzle.start), puzzle.marks, moves, 0)
+  spare_moves_do_no_harm(state_of(puzzle.start), puzzle.marks, moves.size, puzzle.par() - 1)
+}
 
 // A puzzle whose solution may not be the shortest.
-data Draft { puzzle: Puzzle, has_chain: Bool }
+type Draft { start: Shop, marks: List<Tank>, solution: List<Move>, has_chain: Bool }
+  claim solves(state_of(@start), @marks, @solution)
 
 const max_drafts = 2000
 const moves_compared = 12
@@ -24,24 +50,25 @@ pub fn generate(recipe: Recipe, seed: Int) -> Puzzle {
   var rng = random.new(seed)
   for _ in 0..max_drafts {
     draft = make_draft(edit rng, recipe)
-    if fits(draft, recipe) and shortcut(draft.puzzle) is none { return draft.puzzle }
+    if fits(draft, recipe) and shortcut(draft) is none {
+      return Puzzle { start: draft.start, marks: draft.marks, solution: draft.solution }
+    }
   }
 
   // A recipe that asks too much gets an easier puzzle, with an honest par.
-  puzzle = make_draft(edit rng, recipe).puzzle
-  Puzzle { ..puzzle, solution: shortcut(puzzle) else puzzle.solution }
+  draft = make_draft(edit rng, recipe)
+  Puzzle { start: draft.start, marks: draft.marks, solution: shortcut(draft) else draft.solution }
 }
 
 // Every tank has to change, and a shop with several hoses has to show off a chain.
 fn fits(draft: Draft, recipe: Recipe) -> Bool {
-  puzzle = draft.puzzle
-  puzzle.par() == recipe.par
-    and tanks_changed(puzzle.start.tanks, puzzle.marks) == recipe.tanks
+  draft.solution.size == recipe.par
+    and tanks_changed(draft.start.tanks, draft.marks) == recipe.tanks
     and (draft.has_chain or recipe.hoses == 1)
 }
 
-fn shortcut(puzzle: Puzzle) -> List<Move>? {
-  solver.shortest(puzzle.start, puzzle.marks, puzzle.par() - 1)
+fn shortcut(draft: Draft) -> List<Move>? {
+  solver.shortest(draft.start, draft.marks, draft.solution.size - 1)
 }
 
 fn make_draft(edit rng: Rng, recipe: Recipe) -> Draft {
@@ -49,6 +76,8 @@ fn make_draft(edit rng: Rng, recipe: Recipe) -> Draft {
   var shop = copy start
   var solution = List<Move>(), has_chain = false
   for _ in 0..recipe.par {
+    invariant after_all(state_of(start), solution) == state_of(shop)
+
     (move, next) = lively_move(edit rng, shop) else break
 
     // One hose alone can change only two tanks.
@@ -57,11 +86,13 @@ fn make_draft(edit rng: Rng, recipe: Recipe) -> Draft {
     shop = next
   }
 
-  Draft { puzzle: Puzzle { start, marks: shop.tanks, solution }, has_chain }
+  Draft { start, marks: shop.tanks, solution, has_chain }
 }
 
 // Of a few random moves, picks the one that changes the most tanks.
 fn lively_move(edit rng: Rng, shop: Shop) -> (Move, Shop)? {
+  claim if result is some((move, next)) { after_move(state_of(shop), move) == state_of(next) }
+
   moves = solver.possible_moves(shop)
   var outcomes = List<(Move, Shop)>()
   for move in rng.sample(moves, min(moves_compared, moves.size)) {

@@ -13,14 +13,14 @@ fn replay(puzzle: Puzzle) -> Shop {
 }
 
 // Tries every sequence of moves, with none of the solver's short cuts.
-fn can_solve(shop: Shop, marks: [Tank], moves_left: Int) -> Bool {
+fn has_solution(shop: Shop, marks: [Tank], moves_left: Int) -> Bool {
   if shop.tanks == marks { return true }
   if moves_left == 0 { return false }
   for end in shop.ends() {
     for tank in 0..shop.tanks.size {
       for notch in 0..6 {
         next = flow.after(shop, move_of(end.hose, end.side, tank, notch)) catch _ { continue }
-        if can_solve(next, marks, moves_left - 1) { return true }
+        if has_solution(next, marks, moves_left - 1) { return true }
       }
     }
   }
@@ -34,7 +34,7 @@ test "a puzzle can be solved in par, and in no fewer moves" {
   puzzle = generate(recipe, each(0..12))
   expect puzzle.par() == recipe.par
   expect replay(puzzle).tanks == puzzle.marks
-  expect not can_solve(puzzle.start, puzzle.marks, recipe.par - 1)
+  expect not has_solution(puzzle.start, puzzle.marks, recipe.par - 1)
 }
 
 test "a seed always gives the same puzzle, and another seed gives another" {

@@ -57,3 +57,49 @@ pub proof fn too_low_for_good(state: State, marks: [Tank], height: Notches, move
     }
   }
 }
+
+// Any moves that someone really makes count toward a solution.
+pub proof fn made_moves_count(start: State, marks: [Tank], made: [Move], left: Int) {
+  decreases made.size
+  claim if after_all(start, made) is some(state) and can_solve(state, marks, left) {
+    can_solve(start, marks, made.size + left)
+  }
+
+  if made.size > 0 {
+    made_moves_count(start, marks, made[..made.size - 1], left + 1)
+  }
+}
+
+// Partway through a solution, the rest of it still solves the shop.
+proof fn the_rest_solves(start: State, marks: [Tank], moves: [Move], made: Int) {
+  require solves(start, marks, moves) and 0 <= made <= moves.size
+  decreases moves.size - made
+  claim after_all(start, moves[..made]) is some(state)
+    and can_solve(state, marks, moves.size - made)
+
+  if made < moves.size {
+    the_rest_solves(start, marks, moves, made + 1)
+    prove moves[..made + 1][..made] == moves[..made]
+  }
+}
+
+// The move is accepted, `left` more then meet the marks, and there's no shorter way.
+pub spec fn begins_shortest_way(state: State, marks: [Tank], move: Move, left: Int) -> Bool {
+  after_move(state, move) returns next
+    and can_solve(next, marks, left)
+    and not can_solve(state, marks, left)
+}
+
+pub proof fn each_move_is_best(start: State, marks: [Tank], moves: [Move], made: Int) {
+  require is_shortest(start, marks, moves) and made >= 0
+  claim if made < moves.size {
+    after_all(start, moves[..made]) is some(state)
+      and begins_shortest_way(state, marks, moves[made], moves.size - made - 1)
+  }
+
+  if made < moves.size {
+    the_rest_solves(start, marks, moves, made + 1)
+    prove moves[..made + 1][..made] == moves[..made]
+    made_moves_count(start, marks, moves[..made], moves.size - made - 1)
+  }
+}
