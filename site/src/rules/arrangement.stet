@@ -18,6 +18,9 @@ table shelves_for(tanks: TankCount) -> List<Notches> {
 
 // No hose is filled, so the shop is settled.
 pub fn arrange(edit rng: Rng, tank_count: TankCount, hose_count: HoseCount) -> Shop {
+  claim result.tanks.size == tank_count and result.hoses.size == hose_count
+  claim every hose in result.hoses { not hose.is_filled }
+
   var tanks = List<Tank>()
   for shelf in shelves_for(tank_count) { tanks.push(stock(edit rng, shelf)) }
   rng.shuffle(edit tanks)

@@ -137,3 +137,6 @@ pub fn Choice.from_code(code: Str) -> Choice? {
     else => :random(try ShopSize.from_name(kind), try Seed.of(try rest.to_int()))
   }
 }
+
+// So a link opens the puzzle that was shared, and no two puzzles share their stars.
+pub proof fn code_reads_back(choice: Choice) { claim Choice.from_code(choice.code()) == choice }

@@ -13,6 +13,8 @@ pub fn beat(edit shop: Shop) -> List<Side?> {
     if is_still(result) { is_settled(shop) } else { energy(shop.tanks) < energy((old shop).tanks) }
   }
 
+  claim if succeeds and is_still(result) { shop == old shop }
+
   spec ruled = rulebook.after_turns(state_of(old shop), 0, (old shop).hoses.size)
   claim if succeeds { state_of(shop) == ruled }
   claim if fails refusal { ruled fails refusal }

@@ -20,6 +20,7 @@ pub type Puzzle {
 }
   // There is no such value as a puzzle whose solution doesn't work, or can be beaten.
   claim is_shortest(state_of(@start), @marks, @solution)
+  claim every hose in @start.hoses { not hose.is_filled }
 
 // The fewest moves that solve it.
 pub fn Puzzle.par(self) -> Int {
@@ -42,6 +43,7 @@ pub proof fn par_is_never_beaten(puzzle: Puzzle, moves: [Move]) {
 // A puzzle whose solution may not be the shortest.
 type Draft { start: Shop, marks: List<Tank>, solution: List<Move>, has_chain: Bool }
   claim solves(state_of(@start), @marks, @solution)
+  claim every hose in @start.hoses { not hose.is_filled }
 
 const max_drafts = 2000
 const moves_compared = 12
