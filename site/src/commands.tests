@@ -10,6 +10,10 @@ test "a job can be solved with the keys alone" {
   expect player.cups() == ["10 ✓", "3 ✓", "6 ✓"] and player.moves() == "2"
   player.tab.press("z")
   expect player.cups() == ["9 → 10", "4 → 3", "6 ✓"]
+  player.tab.press("y")
+  expect player.cups() == ["10 ✓", "3 ✓", "6 ✓"] and player.moves() == "2"
+  player.tab.press("r")
+  expect player.moves() == "0" and not player.tab.is_visible(css(".win"))
 }
 
 test "an end that's carried by keys stays in the tanks, and skips its other end's" {
@@ -31,6 +35,14 @@ test "an end's button picks it up, and letting go in the same spot refills the h
   player.tab.press("enter")
   player.settle()
   expect player.cups() == ["8 ✓", "3 ✓"] and player.tab.texts(css(".hose small")) == ["filled"]
+}
+
+test "the hoses are orange, violet and lime, in the order of their turns" {
+  tab = open_puzzle("job-12").tab
+  expect tab.texts(css(".hose")) == ["D2 dry C0", "A2 dry C3", "C3 dry E3"]
+  expect tab.is_visible("Orange end in tank D, notch 2")
+  expect tab.is_visible("Violet end in tank A, notch 2")
+  expect tab.is_visible("Lime end in tank E, notch 3")
 }
 
 test "undoing in the middle of a drag drops the drag" {

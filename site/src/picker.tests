@@ -1,5 +1,7 @@
 import test_tabs { BrowserTab, css, open_blank_tab, open_tab }
 import ./player { open_puzzle }
+import ./rules/catalog { Choice }
+import ./rules/flow
 
 with test_tabs
 
@@ -20,6 +22,42 @@ test "a solved job shows its score, and leads to the next" {
   tab.click("Next job")
   expect tab.texts(css("h2")) == ["2. On the level"] and tab.address() == "/?puzzle=job-2"
   expect player.moves() == "0" and tab.is_disabled("Undo") and not tab.is_visible(css(".win"))
+}
+
+test "a puzzle that's dragged to its marks at par says so, and saves three stars under its code" {
+  set_time_limit(240s)
+  (code, par) = each(("job-12", 4), ("large-999999", 4), ("day-2027-01-08", 3))
+  puzzle = (Choice.from_code(code) else panic("no such puzzle")).puzzle()
+  player = open_puzzle(code)
+  var shop = copy puzzle.start
+  for move in puzzle.solution {
+    expect player.tab.stored(:local, "scores") is none and not player.tab.is_visible(css(".win"))
+    from = shop.spot(move.end)
+    player.drag((from.tank, from.notch), (move.to.tank, move.to.notch), hose: move.end.hose)
+    shop = flow.after(shop, move)
+  }
+
+  expect player.tab.texts(css(".win div")) == ["Solved in {par} moves It can't be done in fewer."]
+  expect player.tab.count(css(".win .earned")) == 3
+  expect player.tab.stored(:local, "scores") == "\{\"stars\":\{\"{code}\":3}}"
+}
+
+test "three moves over par earn one star, which a better try replaces, even with a hint and an undo" {
+  set_time_limit(120s)
+  player = open_puzzle("job-1")
+  player.drag((1, 1), (1, 4))
+  player.drag((0, 2), (0, 1))
+  player.drag((1, 4), (1, 3))
+  player.drag((1, 3), (1, 2))
+  expect player.tab.texts(css(".win div")) == ["Solved in 4 moves It can be done in 1."]
+  expect player.tab.stored(:local, "scores") == `{"stars":{"job-1":1}}`
+
+  player.tab.click("Restart")
+  player.drag((1, 1), (1, 3))
+  player.tab.click("Undo")
+  player.tab.click("Hint")
+  player.drag((1, 1), (1, 2))
+  expect player.tab.stored(:local, "scores") == `{"stars":{"job-1":3}}`
 }
 
 test "the best score is kept, and a later visit opens the first unsolved job" {
@@ -63,6 +101,17 @@ test "the picker opens the day's shop, and a random one that a reload keeps" {
   expect cups.size == 5 and tab.texts(css(".par dd")) == ["4"]
   tab.reload()
   expect tab.texts(css(".cups")) == cups
+}
+
+// The tests' clock starts at 09:00 UTC on 1 March.
+test "the day's shop follows the local date, and its link is the same puzzle anywhere" {
+  tab = open_blank_tab()
+  tab.set_time_zone("Pacific/Honolulu")
+  tab.visit("/?puzzle=day-2027-01-08")
+  expect tab.texts(css(".cups")) == ["9 → 6", "5 → 6", "3 → 9", "7 → 3"]
+  tab.click("Puzzles")
+  tab.click(css(".tile", showing: "Shop of the day"))
+  expect tab.address() == "/?puzzle=day-2027-02-28"
 }
 
 test "changing to a smaller shop drops the end in hand and the hint" {

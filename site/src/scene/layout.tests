@@ -1,5 +1,6 @@
 import ../rules/catalog { Choice }
 import ../rules/helpers { dry, tank_on }
+import ../rules/solver
 
 fn two_tanks() -> Shop {
   Shop([tank_on(0, 1, width: :wide), tank_on(2, 1)], [dry((0, 1), (1, 2))])
@@ -22,6 +23,19 @@ test "a point finds the spot and the end that are drawn there, and the wall find
 
   corner = Point { x: 1.0, y: 1.0 }
   expect layout.spot_at(shop, corner) is none and layout.end_at(shop, corner) is none
+}
+
+// Par counts on the player being able to make any move.
+test "every notch of every job can be pointed at, with any hose, even on a small phone" {
+  set_time_limit(120s)
+  shop = Choice.job(each(1..=12)).puzzle().start
+  for (width, height) in [(320.0, 360.0), (740.0, 240.0), (1200.0, 600.0)] {
+    layout = Layout(shop, width, height)
+    for move in solver.possible_moves(shop) {
+      expect layout.spot_at(shop, layout.mouth(move.end.hose, move.to)) == move.to
+      expect layout.end_at(shop, layout.mouth(move.end.hose, shop.spot(move.end))) == move.end
+    }
+  }
 }
 
 test "five tanks fit side by side on a small phone" {
