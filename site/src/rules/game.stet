@@ -100,6 +100,8 @@ pub fn Game.hint(self) -> Move? {
   }
 
   way = try solver.shortest(@now.shop, @puzzle.marks, hint_depth)
+
+  // The search's first move is best for the same reason that the solution's moves are.
   proof each_move_is_best(now, @puzzle.marks, way, 0)
   way.first()
 }

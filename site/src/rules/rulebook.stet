@@ -86,6 +86,7 @@ pub spec fn cups_over(tanks: [Tank], height: Notches) -> Int {
   tanks.sum(tank => max(0, tank.cups - max(0, height - tank.shelf) * tank.width.cups_per_notch))
 }
 
+// No rule depends on this. It follows from them, and is why a shop settles and can be lost.
 pub spec fn has_run_down(before: [Tank], after: [Tank]) -> Bool {
   energy(after) < energy(before)
     and every height: Notches { cups_over(after, height) <= cups_over(before, height) }

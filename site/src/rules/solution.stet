@@ -77,10 +77,7 @@ proof fn the_rest_solves(start: State, marks: [Tank], moves: [Move], made: Int) 
   claim after_all(start, moves[..made]) is some(state)
     and can_solve(state, marks, moves.size - made)
 
-  if made < moves.size {
-    the_rest_solves(start, marks, moves, made + 1)
-    prove moves[..made + 1][..made] == moves[..made]
-  }
+  if made < moves.size { the_rest_solves(start, marks, moves, made + 1) }
 }
 
 // The move is accepted, `left` more then meet the marks, and there's no shorter way.
@@ -99,7 +96,6 @@ pub proof fn each_move_is_best(start: State, marks: [Tank], moves: [Move], made:
 
   if made < moves.size {
     the_rest_solves(start, marks, moves, made + 1)
-    prove moves[..made + 1][..made] == moves[..made]
     made_moves_count(start, marks, moves[..made], moves.size - made - 1)
   }
 }

@@ -96,6 +96,8 @@ pub fn shortest(start: Shop, marks: [Tank], limit: Int) -> List<Move>? {
 
   if meets_marks(start, marks) { return [] }
 
+  // The proof: no route is ever ahead of a shortest solution, and if there's one within the limit,
+  // some route keeps pace with it. `left` is how many moves that has to go after this round.
   spec fewest = fewest_moves(start, marks, limit)
   var seen = Set<Shop>()
   var routes: List<Route> = [Route { shop: start, moves: [] }]
@@ -106,6 +108,7 @@ pub fn shortest(start: Shop, marks: [Tank], limit: Int) -> List<Move>? {
       is_route(route, start, length - 1) and not can_solve(state_of(route.shop), marks, left)
     }
 
+    // A shop from an earlier round is too far behind, so skipping it loses nothing.
     invariant every shop in seen { not can_solve(state_of(shop), marks, left) }
     invariant if fewest <= limit { can_finish(routes, marks, left + 1) }
 
@@ -115,11 +118,7 @@ pub fn shortest(start: Shop, marks: [Tank], limit: Int) -> List<Move>? {
     }
 
     for at, route in routes {
-      invariant every next in longer {
-        is_route(next, start, length) and not can_solve(state_of(next.shop), marks, left - 1)
-      }
-
-      invariant every shop in seen { not can_solve(state_of(shop), marks, left - 1) }
+      // Until a longer route keeps pace, nothing that's been seen or tried could have.
       invariant can_finish(longer, marks, left)
         or every shop in seen { not can_solve(state_of(shop), marks, left) }
       invariant fewest > limit
@@ -141,8 +140,6 @@ pub fn shortest(start: Shop, marks: [Tank], limit: Int) -> List<Move>? {
 
         shop = flow.after(route.shop, move) catch _ { continue }
         prove after_all(state_of(start), route.moves + [move]) == state_of(shop)
-        prove not can_solve(state_of(shop), marks, left - 1)
-        proof spare_moves_do_no_harm(state_of(start), marks, length - 1, fewest - 1)
         if meets_marks(shop, marks) { return route.moves + [move] }
         proof lost_for_good(shop, marks, left)
         if length == limit or has_sunk_too_far(shop, marks) { continue }

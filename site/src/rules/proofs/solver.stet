@@ -33,8 +33,4 @@ proof fn no_way_on(shop: Shop, moves: [Move], marks: [Tank], left: Int) {
       and every i in 0..moves.size { not leads_on(shop, moves[i], marks, left) } {
     not can_solve(state_of(shop), marks, left + 1)
   }
-
-  prove every move: Move {
-    if leads_on(shop, move, marks, left) { moves.has(move) }
-  }
 }
