@@ -4,7 +4,7 @@ import random
 import ./arrangement { arrange }
 import ./catalog { Choice, ShopSize, job_count }
 import ./flow
-import ./helpers { move_of }
+import ./helpers { move_of, tank_on }
 import ./hose { Side }
 import ./puzzle { Puzzle, Recipe, generate }
 import ./shop { Move, Shop }
@@ -177,4 +177,30 @@ test "in the model, a random shop can be solved in par, and in no fewer moves" {
 test "in the model, a shop with three hoses can be solved in par, and in no fewer moves" {
   set_time_limit(240s)
   expect_par(generate(Recipe { tanks: each(4, 5), hoses: 3, par: 3 }, each(0..6)), 3)
+}
+
+// A par only shows the solver finding nothing. Here it has to find each way that the model does.
+test "with three hoses, the solver finds every level that the model reaches in two moves" {
+  set_time_limit(240s)
+  start = Choice.job(each(10, 12)).puzzle().start
+  model = model_of(start)
+  once = model.moves().filter_map(move => model_after(model, move))
+  var fewest = Map<List<Int>, Int>()
+  for next in once {
+    for move in next.moves() {
+      if model_after(next, move) is some(last) { fewest[last.cups()] = 2 }
+    }
+  }
+
+  for next in once { fewest[next.cups()] = 1 }
+  fewest[model.cups()] = 0
+
+  for cups, moves in fewest {
+    marks = List.filled_by(cups.size, i => {
+      tank = start.tanks[i]
+      tank_on(tank.shelf, cups[i], width: tank.width, resident: tank.resident, height: tank.height)
+    })
+
+    expect solver.shortest(start, marks, 2)?.size == moves
+  }
 }
