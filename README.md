@@ -43,34 +43,71 @@ Where the brief is silent, this page decides:
 
 ## What's proved
 
-These hold for every shop and move, in any call that doesn't panic.
+These hold for every shop, move and seed, in any call that returns. Working out a move is also
+proved to come to an end, and never to panic.
+
+The water:
 
 - No tank ever holds less than its fish needs or more than fits, even partway through a move.
 - The shop has the same number of cups after each cup that runs, and after each move.
 - A cup goes from a covered end of one hose to the tank at its other end. The surface that it
   leaves was higher than the one that it joins, and ends up no lower.
-- No filled hose has an uncovered intake. A dry hose carries nothing, and stays dry through any
-  move of another hose.
-- Every move comes to an end, and if it's accepted, no hose then has a cup that's due to run.
-- A cup that's due is refused exactly when it would strand a fish or spill. A refused move leaves
-  the game just as it was.
+- Every hose of a puzzle starts dry, and no filled hose has an uncovered intake. A dry hose carries
+  nothing, and stays dry through any move of another hose.
+- After a move that's accepted, no hose has a cup that's due to run.
+
+A move:
+
+- It leaves the end where the player put it, and moves no other. Hanging it fills that hose just if
+  its intake is covered.
+- It's refused just when the end or the spot isn't there, both ends would be in one tank, or a cup
+  that's due would strand a fish or spill.
+- It gives exactly the shop or the refusal that the rules above do. rulebook.stet writes them out
+  apart from the code, with its own account of an intake, a due cup and the hoses' turns.
+- The game and the forecast get that same shop or refusal, and the playback's beats stop only at
+  that shop.
+- It counts as one move if it changes the shop. Otherwise the game stays just as it was.
+
+A puzzle:
+
+- It can be solved in par moves, and no moves that the rules allow solve it in fewer.
+- A game is solved just when every tank is at its mark, and its stars follow from its count of moves
+  and par. Restarting after a move brings back the first shop, and a count of 0.
+- A hint is the first move of a shortest way to the marks. If an unsolved shop gets no hint, it
+  can't be solved within the number of moves that the page names.
 - Once too much water has run downhill, as the page sometimes says, no further moves meet the marks.
+  A shop can also be past saving without the page saying so.
+- A puzzle's code reads back as the same job, day, or size and seed, so no two share a code.
+
+The proofs stop at the edge of rules/. They take rulebook.stet as the rules, and solution.stet as
+what solving means. The rulebook shares the table of how deep each fish needs its water with the
+code.
 
 ## What's only tested
 
-- Which end counts as an intake, and when a cup is due. The claims share those two definitions with
-  the code, so every move along random games is compared with a separate, plain model.
-- That a puzzle can be solved at par, for all twelve jobs and a sample of seeds. That par can't be
-  beaten is checked by brute force, on a sample of puzzles of up to three moves.
-- Hints, undo, stars, links and saved scores, and that the animation ends where the move does.
-- The page itself: the mouse, touch and keys, interrupted gestures, its messages and labels, and
-  the water, marks, stripes and hoses as read back from the canvas.
+- That the rulebook and that table match the rules above. There are worked examples, and every
+  move along random games is compared with a separate, plain model. A full search of that model
+  also confirms par for all twelve jobs, and for samples of each size and of shops with three hoses.
+- That a code goes on giving the same puzzle. The tanks, fish, hoses, marks and par are pinned for
+  all twelve jobs and about a hundred random and daily shops, and a few are read back in a browser.
+- That a seed gives a puzzle at all, and one with the par that its size asks for, on a sample of
+  seeds. A seed that fell short would get an easier puzzle, whose par is still proved.
+- Undo and redo, against a plain list. They keep the last 1,000 steps, a limit that no test reaches.
+- That the page does say when too much water has run downhill.
+- The page itself: that the mouse, touch and keys make the move that was meant, interrupted
+  gestures, its messages, labels and win card, its address, saved stars, and the water, marks,
+  stripes and hoses as read back from the canvas.
+
+Some things are checked as the page runs, and would panic if they were wrong: that a new shop is
+stocked within the rules, that only an accepted move is played back, and any index or sum that isn't
+proved safe.
 
 The scenery was only checked by eye. The sounds play in the tests, but nobody has listened to them.
 
 ## The code
 
 In site/src, rules/ has the game, with no vars or views, and scene/ draws a frame from plain values.
+In rules/, rulebook.stet, solution.stet and proofs/ are only for the prover, and are never built.
 play.stet, hand.stet and scores.stet hold the state, and app.stet puts the views together.
 
 It uses Stet's look, icons, dialog, toasts, shortcuts and extra/undo. It leaves out tooltips, since
