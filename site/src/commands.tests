@@ -96,3 +96,13 @@ test "the arrows bring back an end that the mouse has pulled out of the tanks" {
   player.tab.press("up")
   expect player.message().starts_with("In tank B, notch 2")
 }
+
+test "Enter on Undo undoes, though an end was picked up on the way there" {
+  player = open_puzzle("job-1")
+  player.drag((1, 1), (1, 3))
+  player.tab.press_in("Orange end in tank B, notch 3", "enter")
+  for key in ["down", "tab", "tab"] { player.tab.press(key) }
+  expect player.tab.is_focused("Undo")
+  player.tab.press("enter")
+  expect player.moves() == "0"
+}
