@@ -1,4 +1,4 @@
-import test_tabs { css }
+import test_tabs { css, open_tab }
 import ./player { open_puzzle }
 
 with test_tabs
@@ -105,4 +105,21 @@ test "Enter on Undo undoes, though an end was picked up on the way there" {
   expect player.tab.is_focused("Undo")
   player.tab.press("enter")
   expect player.moves() == "0"
+}
+
+// From the first end's button, the others are up to four steps away in either direction.
+test "with an end in hand, Enter presses any button that's tabbed to, just as Space does" {
+  set_time_limit(120s)
+  (direction, steps) = (each("tab", "shift+tab"), each(1..=4))
+  screens = ["enter", "space"].map(press => {
+    tab = open_tab("/?puzzle=job-1", browser: press)
+    for key in ["e", "up", "up", "enter"] { tab.press(key) }
+    tab.press_in("Orange end in tank B, notch 3", "enter")
+    tab.press("down")
+    for _ in 0..steps { tab.press(direction) }
+    tab.press(press)
+    tab.screen()
+  })
+
+  expect screens[0] == screens[1]
 }
