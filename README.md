@@ -15,8 +15,8 @@ It's written in Stet, whose pages are experimental. This one has only been tried
 
 Drag a hose end to any notch of a tank, or tap it and then tap where it should go. While you hold
 it, the page shows where the water would settle. By keyboard, **E** picks up the next end, the
-**arrows** move it, **Enter** lets go and **Escape** puts it back. **Z**, **Y**, **R** and **H** are
-undo, redo, restart and hint, and none of them costs anything.
+**arrows** move it, **Enter** lets go, and **Escape** puts it back, as does tabbing to a button.
+**Z**, **Y**, **R** and **H** are undo, redo, restart and hint, and none of them costs anything.
 
 Par is the fewest moves that solve a puzzle. It earns three stars, up to two more moves earn two,
 and any other solution earns one.

@@ -31,6 +31,9 @@ pub fn press(key: KeyEvent) {
     return
   }
 
+  // A held end would take the Enter that's meant for the next button.
+  if key.key == "Tab" { hand.put_back() }
+
   available =
     Command.all.filter(command => is_available(command)).map(command => command.shortcut())
   if @listener.press(key, available) is some(command) { run(command) }
