@@ -87,3 +87,12 @@ test "a held end says what would happen, and changes nothing yet" {
   expect player.message() == "In tank A, notch 0: this would put both ends of a hose in one tank."
   expect player.cups() == untouched and player.moves() == "0"
 }
+
+test "a palm that the screen rejects doesn't drop a drag" {
+  player = open_puzzle("job-1")
+  player.hold((1, 1), (1, 3))
+  player.touch((0, 0))
+  player.tab.cancel_touch()
+  player.tab.pointer_up()
+  expect player.moves() == "1"
+}
