@@ -96,3 +96,25 @@ test "a palm that the screen rejects doesn't drop a drag" {
   player.tab.pointer_up()
   expect player.moves() == "1"
 }
+
+type Landing = before_a_tap | before_a_drag | during_a_drag
+
+test "a stray finger never changes the mouse's move, whenever it lands and however it leaves" {
+  landing = each(Landing.before_a_tap, :before_a_drag, :during_a_drag)
+  is_canceled = each(false, true)
+  player = open_puzzle("job-1")
+
+  if landing != :during_a_drag { player.touch((0, 0)) }
+  player.hold((1, 1), if landing == :before_a_tap { (1, 1) } else { (1, 3) })
+  if landing == :before_a_tap { player.tab.pointer_up() }
+  if landing == :during_a_drag { player.touch((0, 0)) }
+
+  player.slide((1, 2))
+  if is_canceled { player.tab.cancel_touch() } else { player.tab.finger_up() }
+  expect player.moves() == "0"
+
+  if landing == :before_a_tap { player.hold((1, 3), (1, 3)) }
+  player.tab.pointer_up()
+  player.settle()
+  expect player.cups() == ["4 → 6", "6 → 4"] and player.moves() == "1"
+}
