@@ -106,6 +106,10 @@ pub fn pointer_up(event: PointerEvent) {
   @press = none
 }
 
+pub fn pointer_cancel(event: PointerEvent) {
+  if @press?.pointer == event.id { put_back() }
+}
+
 fn is_second_pointer(event: PointerEvent) -> Bool {
   @press is some(press) and press.pointer != event.id
 }

@@ -25,7 +25,7 @@ pub view Stage(children: view()) {
         hand.pointer_move(event, @layout)
       }
       on.pointerup={hand.pointer_up(event)}
-      on.pointercancel={hand.put_back()}
+      on.pointercancel={hand.pointer_cancel(event)}
       on.mount={await animate(element)}
     ></canvas>
     <ul aria-label="Tanks">
