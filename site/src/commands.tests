@@ -1,5 +1,5 @@
 import test_tabs { css, open_tab }
-import ./player { open_puzzle }
+import ./player { Player, open_puzzle }
 
 with test_tabs
 
@@ -122,4 +122,22 @@ test "with an end in hand, Enter presses any button that's tabbed to, just as Sp
   })
 
   expect screens[0] == screens[1]
+}
+
+// This wasted move leaves the marks out of a hint's reach, so a hint has to search everything.
+fn open_slowest_hint() -> Player {
+  player = open_puzzle("job-10")
+  player.drag((0, 3), (4, 4), hose: 1)
+  player.tab.set_frame_rate(1)
+  player
+}
+
+// Searching again for each repeat would run past the time limit.
+test "an H that's held down doesn't freeze the page" {
+  set_time_limit(60s)
+  player = open_slowest_hint()
+  player.tab.key_down("h")
+  for _ in 0..200 { player.tab.key_repeat("h") }
+  player.tab.key_up("h")
+  expect player.message().starts_with("Hint: there's no way to finish")
 }
