@@ -58,6 +58,9 @@ task name_puzzle_in_address {
 }
 
 pub fn ask_for_hint() {
+  // A search can take a second, so there's just one for each hint, however often it's asked for.
+  claim Game.hint.calls.size == if old @hint is none { 1 } else { 0 }
+
   clear_effects()
   @hint = if @game.hint() is some(move) { :move(move) } else { :go_back }
 }
