@@ -66,6 +66,15 @@ test "a hint names the next move, and goes once that's made" {
   expect not player.message().starts_with("Hint")
 }
 
+test "a hint is worked out afresh after an undo, a redo or a restart" {
+  player = open_puzzle("job-3")
+  player.drag((2, 3), (2, 2))
+  for (key, spot) in [("z", "C, notch 2"), ("y", "B, notch 1"), ("r", "C, notch 2")] {
+    for pressed in ["h", key, "h"] { player.tab.press(pressed) }
+    expect player.message() == "Hint: move the orange end in tank C to tank {spot}."
+  }
+}
+
 test "a hint finds a way on from a detour" {
   player = open_puzzle("job-1")
   player.drag((1, 1), (1, 3))
@@ -124,18 +133,14 @@ test "with an end in hand, Enter presses any button that's tabbed to, just as Sp
   expect screens[0] == screens[1]
 }
 
-// This wasted move leaves the marks out of a hint's reach, so a hint has to search everything.
-fn open_slowest_hint() -> Player {
-  player = open_puzzle("job-10")
-  player.drag((0, 3), (4, 4), hose: 1)
-  player.tab.set_frame_rate(1)
-  player
-}
-
 // Searching again for each repeat would run past the time limit.
 test "an H that's held down doesn't freeze the page" {
   set_time_limit(60s)
-  player = open_slowest_hint()
+  player = open_puzzle("job-10")
+
+  // This wasted move leaves the marks out of a hint's reach, so it has to search everything.
+  player.drag((0, 3), (4, 4), hose: 1)
+  player.tab.set_frame_rate(1)
   player.tab.key_down("h")
   for _ in 0..200 { player.tab.key_repeat("h") }
   player.tab.key_up("h")

@@ -62,6 +62,7 @@ pub fn ask_for_hint() {
   claim Game.hint.calls.size == if old @hint is none { 1 } else { 0 }
 
   clear_effects()
+  if @hint is not none { return }
   @hint = if @game.hint() is some(move) { :move(move) } else { :go_back }
 }
 
