@@ -79,7 +79,7 @@ test "a held end shades the water that would go, or reddens the tank that it wou
 }
 
 test "the largest shop and its buttons fit a small phone, either way up" {
-  (width, height) = each((360, 640), (740, 360))
+  (width, height) = each((360, 640), (740, 360), (640, 360))
   player = open_puzzle("job-10", width: width, height: height)
   expect not player.tab.overflows_horizontally(css("html"))
   expect player.tab.bounding_box(css("main")).height == F64(height)
