@@ -85,6 +85,25 @@ test "the largest shop and its buttons fit a small phone, either way up" {
   expect player.tab.bounding_box(css("main")).height == F64(height)
 }
 
+// The shortest window that the page fits at each width, with both sides of each breakpoint.
+const small_windows = [
+  (320, 480), (360, 480), (420, 480), (421, 480), (567, 480), (568, 320), (640, 320), (641, 320),
+  (740, 320), (900, 320), (901, 320), (320, 481), (640, 481), (641, 481), (900, 481), (901, 481),
+]
+
+test "the whole page fits each small window, with the most hoses or the longest title" {
+  set_time_limit(120s)
+  tab = open_puzzle(each("job-10", "large-999999", "day-2027-01-08")).tab
+  for (width, height) in small_windows {
+    tab.resize(width, height)
+    expect not tab.overflows_horizontally(css("html"))
+    expect tab.bounding_box(css("main")).height == F64(height)
+    for box in tab.bounding_boxes(css("button")) {
+      expect box.x >= 0.0 and box.x + box.width <= F64(width)
+    }
+  }
+}
+
 test "the red stripe is as deep as the goldfish needs, and the snail has none" {
   player = open_puzzle("job-1")
   red = TestColor { r: 255, g: 107, b: 107, a: 255 }
