@@ -41,6 +41,14 @@ h3 { color: #fff3d1 }
   .score { margin: 0 }
 }
 
-@media (max-height: 480px) {
-  main > header { padding-block: 2px }
+@media (max-width: 640px), (max-height: 480px) {
+  main > header nav button { padding-inline: 5px }
+}
+
+/* On a phone that's on its side, the header has just one short row. */
+@media (max-height: 480px) and (min-width: 568px) {
+  main > header { flex-wrap: nowrap; gap: 8px; padding: 2px 12px }
+  main > header h2, .score dd { font-size: 1rem }
+  main > header nav { flex-basis: auto }
+  h1 { display: none }
 }

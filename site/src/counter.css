@@ -67,7 +67,15 @@ footer {
   .hose small { width: 32px }
 }
 
-@media (max-height: 480px) and (min-width: 641px) {
+@media (max-height: 480px) and (min-width: 568px) {
   footer { gap: 0 16px; padding-block: 2px }
+}
+
+@media (max-height: 480px) and (min-width: 641px) {
   .message { height: 1.8em }
+}
+
+/* Without their icons, the tools fit beside three hoses. */
+@media (max-height: 480px) and (max-width: 640px) {
+  .tool-icon { display: none }
 }

@@ -67,7 +67,7 @@ view Tool(command: Command, icon: icons.Drawing) {
     disabled={not commands.is_available(command)}
     on.click={commands.run(command)}
   >
-    <Icon name={icon}/>{command.label}
+    <Icon name={icon} class="tool-icon"/>{command.label}
   </button>
 }
 

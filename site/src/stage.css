@@ -1,6 +1,6 @@
 .stage {
   position: relative;
-  min-height: 240px;
+  min-height: 200px;
   overflow: hidden;
   user-select: none;
   -webkit-user-select: none;

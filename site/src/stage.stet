@@ -111,7 +111,7 @@ fn resting_place(end: End) -> Point {
 
 // Gives the canvas a pixel for each of the screen's, and lets the pen work in CSS pixels.
 fn fit(canvas: HTMLCanvasElement, pen: CanvasRenderingContext2D) {
-  measured = (F64(max(canvas.client_width, 240)), F64(max(canvas.client_height, 240)))
+  measured = (F64(max(canvas.client_width, 240)), F64(max(canvas.client_height, 200)))
   if measured != @size { @size = measured }
 
   ratio = window.device_pixel_ratio

@@ -29,7 +29,7 @@ test "a point finds the spot and the end that are drawn there, and the wall find
 test "every notch of every job can be pointed at, with any hose, even on a small phone" {
   set_time_limit(120s)
   shop = Choice.job(each(1..=12)).puzzle().start
-  for (width, height) in [(320.0, 360.0), (740.0, 240.0), (1200.0, 600.0)] {
+  for (width, height) in [(320.0, 360.0), (568.0, 200.0), (740.0, 240.0), (1200.0, 600.0)] {
     layout = Layout(shop, width, height)
     for move in solver.possible_moves(shop) {
       expect layout.spot_at(shop, layout.mouth(move.end.hose, move.to)) == move.to
