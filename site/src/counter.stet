@@ -48,7 +48,7 @@ fn current_message() -> Message {
 
 pub view Counter() {
   <footer>
-    <p class="message tone-{@message.tone.name}" role="status">{@message.text}</p>
+    <p class="message tone-{@message.tone.name}" role="status"><span>{@message.text}</span></p>
     <div class="hoses">
       for index in 0..play.shown.hoses.size { <HoseButtons index={index}/> }
     </div>

@@ -1,5 +1,5 @@
 // Reads the picture back from the canvas.
-import test_tabs { TestColor, css, wait }
+import test_tabs { BrowserTab, TestColor, css, wait }
 import ./player { Player, open_puzzle }
 
 with test_tabs
@@ -102,6 +102,26 @@ test "the whole page fits each small window, with the most hoses or the longest 
       expect box.x >= 0.0 and box.x + box.width <= F64(width)
     }
   }
+}
+
+fn message_fits(tab: BrowserTab) -> Bool {
+  tab.bounding_box(css(".message span")).height <= tab.bounding_box(css(".message")).height
+}
+
+// Three hoses can join four tanks, so no forecast names more.
+fn hold_longest_chain() -> Player {
+  player = open_puzzle("job-10")
+  player.drag((0, 1), (1, 3), hose: 2)
+  player.drag((0, 0), (2, 1))
+  player.hold((0, 3), (2, 2), hose: 1)
+  expect player.message().contains("B rises to 9, C falls to 4, D rises to 10, E falls to 9")
+  player
+}
+
+test "a long chain's forecast can be read on a phone" {
+  tab = hold_longest_chain().tab
+  tab.resize(320, 568)
+  expect message_fits(tab) and tab.has_text(css(".message"), "E falls to 9")
 }
 
 test "the red stripe is as deep as the goldfish needs, and the snail has none" {
