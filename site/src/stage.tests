@@ -1,6 +1,7 @@
 // Reads the picture back from the canvas.
 import test_tabs { BrowserTab, TestColor, css, wait }
 import ./player { Player, open_puzzle }
+import ./rules/catalog { Choice, job_count }
 
 with test_tabs
 
@@ -122,6 +123,22 @@ test "a long chain's forecast can be read on a phone" {
   tab = hold_longest_chain().tab
   tab.resize(320, 568)
   expect message_fits(tab) and tab.has_text(css(".message"), "E falls to 9")
+}
+
+fn open_longest_tip() -> Player {
+  jobs = List.filled_by(job_count, i => Choice.job(i + 1))
+  open_puzzle(jobs.sorted_by(job => -job.tip().size)[0].code())
+}
+
+test "the longest forecast and the longest tip fit their box in each small window" {
+  set_time_limit(120s)
+  player = if each(true, false) { hold_longest_chain() } else { open_longest_tip() }
+  too_small = small_windows.filter(((width, height)) => {
+    player.tab.resize(width, height)
+    not message_fits(player.tab)
+  })
+
+  expect too_small == []
 }
 
 test "the red stripe is as deep as the goldfish needs, and the snail has none" {
