@@ -67,12 +67,12 @@ footer {
   .hose small { width: 32px }
 }
 
-@media (max-height: 480px) and (min-width: 568px) {
-  footer { gap: 0 16px; padding-block: 2px }
+@media (max-width: 420px) {
+  .message { height: 3.85em }
 }
 
-@media (max-height: 480px) and (min-width: 641px) {
-  .message { height: 1.8em }
+@media (max-height: 480px) and (min-width: 568px) {
+  footer { gap: 0 16px; padding-block: 2px }
 }
 
 /* Without their icons, the tools fit beside three hoses. */
