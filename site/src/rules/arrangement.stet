@@ -1,6 +1,7 @@
 // Stocks a shop at random.
 import random { Rng }
 import ./hose { Hose, Spot }
+import ./rulebook { is_below_rims }
 import ./shop { Shop }
 import ./tank { Notches, Resident, Tank, Width }
 
@@ -19,7 +20,7 @@ table shelves_for(tanks: TankCount) -> List<Notches> {
 // No hose is filled, so the shop is settled.
 pub fn arrange(edit rng: Rng, tank_count: TankCount, hose_count: HoseCount) -> Shop {
   claim result.tanks.size == tank_count and result.hoses.size == hose_count
-  claim every hose in result.hoses { not hose.is_filled }
+  claim every hose in result.hoses { not hose.is_filled and is_below_rims(hose, result.tanks) }
 
   var tanks = List<Tank>()
   for shelf in shelves_for(tank_count) { tanks.push(stock(edit rng, shelf)) }

@@ -42,7 +42,9 @@ pub fn beat(edit shop: Shop) -> List<Side?> {
 pub fn is_still(intakes: [Side?]) -> Bool { intakes.all(intake => intake is none) }
 
 pub spec fn is_settled(shop: Shop) -> Bool {
-  every hose in shop.hoses { hose.drawing_side(shop.tanks) is none }
+  every hose in shop.hoses {
+    every side: Side { not rulebook.is_due(hose, side, shop.tanks) }
+  }
 }
 
 // The shop as it settles after a move. If any cup on the way would strand a fish or spill, this

@@ -2,7 +2,7 @@
 import extra/undo
 import ./flow
 import ./puzzle { Puzzle }
-import ./rulebook { state_of }
+import ./rulebook { cups_over, state_of }
 import ./shop { Move, Shop, total_cups }
 import ./solution { after_all, begins_shortest_way, can_solve, each_move_is_best }
 import ./solver
@@ -32,6 +32,11 @@ pub fn Game.is_lost(self) -> Bool {
     if result { not can_solve(state_of(@now.shop), @puzzle.marks, moves) }
   } by {
     solver.lost_for_good(@now.shop, @puzzle.marks, moves)
+  }
+
+  // It never keeps quiet when some height has less water above it than the marks need.
+  claim every height in 1..=12 {
+    if cups_over(@now.shop.tanks, height) < cups_over(@puzzle.marks, height) { result }
   }
 
   solver.has_sunk_too_far(@now.shop, @puzzle.marks)

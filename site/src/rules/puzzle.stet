@@ -3,7 +3,7 @@
 import random { Rng }
 import ./arrangement { HoseCount, TankCount, arrange }
 import ./flow
-import ./rulebook { after_move, state_of }
+import ./rulebook { after_move, is_below_rims, state_of }
 import ./shop { Move, Shop }
 import ./solution {
   after_all, can_solve, is_shortest, made_moves_count, solves, spare_moves_do_no_harm,
@@ -20,7 +20,7 @@ pub type Puzzle {
 }
   // There is no such value as a puzzle whose solution doesn't work, or can be beaten.
   claim is_shortest(state_of(@start), @marks, @solution)
-  claim every hose in @start.hoses { not hose.is_filled }
+  claim every hose in @start.hoses { not hose.is_filled and is_below_rims(hose, @start.tanks) }
 
 // The fewest moves that solve it.
 pub fn Puzzle.par(self) -> Int {
@@ -43,7 +43,7 @@ pub proof fn par_is_never_beaten(puzzle: Puzzle, moves: [Move]) {
 // A puzzle whose solution may not be the shortest.
 type Draft { start: Shop, marks: List<Tank>, solution: List<Move>, has_chain: Bool }
   claim solves(state_of(@start), @marks, @solution)
-  claim every hose in @start.hoses { not hose.is_filled }
+  claim every hose in @start.hoses { not hose.is_filled and is_below_rims(hose, @start.tanks) }
 
 const max_drafts = 2000
 const moves_compared = 12

@@ -19,6 +19,13 @@ pub spec fn level(tank: Tank) -> Int { level_with(tank, 0) }
 // How high a hose end hangs, in the same measure.
 pub spec fn mouth(tank: Tank, spot: Spot) -> Int { 6 * (tank.shelf + spot.notch) }
 
+// Each end is at a notch that its tank has.
+pub spec fn is_below_rims(hose: Hose, tanks: [Tank]) -> Bool {
+  one = tanks.get(hose.first.tank) else return false
+  other = tanks.get(hose.second.tank) else return false
+  hose.first.notch < one.height and hose.second.notch < other.height
+}
+
 // The intake is the end in the higher water, or both ends if the surfaces are level. An end that's
 // exactly at the surface is uncovered.
 pub spec fn is_intake_covered(hose: Hose, tanks: [Tank]) -> Bool {

@@ -14,7 +14,7 @@ pub type Shop { pub readonly tanks: List<Tank>, pub readonly hoses: List<Hose> }
   claim every hose in @hoses { is_hung(hose, @tanks.size) }
   // A hose stops the moment that its intake is uncovered, whichever hose took the water.
   claim every hose in @hoses {
-    if hose.is_filled { not hose.has_uncovered_intake(@tanks) }
+    if hose.is_filled { rulebook.is_intake_covered(hose, @tanks) }
   }
 
 fn is_hung(hose: Hose, tank_count: Int) -> Bool {
@@ -126,15 +126,16 @@ pub fn Shop.run_hose(edit self, index: Size) -> Side? {
   claim has_only_sunk(was, self)
 
   // It fails just when the cup that's due would strand a fish or spill.
-  claim fails
-    == (was.hoses[index].drawing_side(was.tanks) is some(due)
-      and (not was.tanks[was.hoses[index].spot(due).tank].can_spare_a_cup()
-        or was.tanks[was.hoses[index].spot(opposite(due)).tank].is_full()))
+  claim fails == any side: Side {
+    rulebook.is_due(was.hoses[index], side, was.tanks)
+      and (not was.tanks[was.hoses[index].spot(side).tank].can_spare_a_cup()
+        or was.tanks[was.hoses[index].spot(opposite(side)).tank].is_full())
+  }
 
   // A hose rests only if it has nothing to carry, and every cup uses up energy. So the shop
   // settles.
   claim if succeeds {
-    (result is none) == (was.hoses[index].drawing_side(was.tanks) is none)
+    (result is none) == every side: Side { not rulebook.is_due(was.hoses[index], side, was.tanks) }
   }
 
   claim if succeeds and result is not none {
