@@ -122,6 +122,7 @@ test "with an end in hand, Enter presses any button that's tabbed to, just as Sp
   (direction, steps) = (each("tab", "shift+tab"), each(1..=4))
   screens = ["enter", "space"].map(press => {
     tab = open_tab("/?puzzle=job-1", browser: press)
+    tab.set_frame_rate(1)
     for key in ["e", "up", "up", "enter"] { tab.press(key) }
     tab.press_in("Orange end in tank B, notch 3", "enter")
     tab.press("down")

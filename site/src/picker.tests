@@ -83,6 +83,17 @@ test "two tabs keep each other's scores" {
   expect one.tab.stored(:local, "scores") == `{"stars":{"job-1":3,"job-2":3}}`
 }
 
+test "a full browser says that it couldn't save, and the next save keeps those stars too" {
+  player = open_puzzle("job-1")
+  player.tab.set_storage_full(true)
+  player.drag((1, 1), (1, 2))
+  expect player.tab.has_text(css("body"), "couldn't be saved")
+  player.tab.set_storage_full(false)
+  player.tab.click("Next job")
+  for key in ["e", "up", "enter"] { player.tab.press(key) }
+  expect player.tab.stored(:local, "scores") == `{"stars":{"job-1":3,"job-2":3}}`
+}
+
 test "scores that can't be read count as none" {
   tab = open_blank_tab()
   tab.store(:local, "scores", `{"stars":{"job-1":7}}`)

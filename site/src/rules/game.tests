@@ -29,6 +29,22 @@ test "undo and redo bring back the water and the count, even across a restart" {
   expect game.is_solved()
 }
 
+test "undo keeps the last 1,000 steps, and restart still reaches the first shop" {
+  var game = first_job()
+  expect game.play(move_of(0, :first, 1, 4))
+  for i in 0..1001 { expect game.play(move_of(0, :second, 0, i % 2)) }
+  while game.can_undo() { game.undo() }
+  expect game.now.moves == 2
+  game.restart()
+  expect game.now == first_job().now
+}
+
+test "a fish that dips too low is stranded, though another hose would have topped it up" {
+  var game = Game(Choice.random(:medium, 1).puzzle())
+  expect game.play(move_of(0, :second, 3, 0))
+  expect game.play(move_of(1, :second, 0, 0)) fails Refusal.strands(2)
+}
+
 const two_hoses = Choice.job(6).puzzle()
 
 type Step = play(u8) | undo | redo | restart
