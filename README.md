@@ -11,6 +11,23 @@ It's written in Stet, whose pages are experimental. This one has only been tried
     stet test
     stet prove
 
+## Questions for the owner
+
+The brief doesn't settle these.
+
+1. **Should a move be refused for a dip that it would recover from?** Today it is. In `medium-1`,
+   move orange from B0 to D0, and then violet from B3 to A0. That's refused for the tetras in C,
+   though C would settle at just what they need. About 1 in 100 refusals for a fish or a spill is
+   like that. Judging only the settled shop could change pars, and the puzzles that links give.
+2. **Should an unfinished game be kept?** Today a reload, or picking another puzzle, drops its moves
+   without asking. The browser could keep each puzzle's moves instead.
+3. **Should the page always say when a shop is past saving?** Today it does only if too much water
+   has run downhill. After random play in small shops, it kept quiet about 48 of the 121 that were
+   lost, where Hint does say to undo. Saying so every time would take a full search after each move.
+4. **Should one damaged score cost the rest?** Today, if any of the saved stars can't be read, all
+   count as none, and the next win sets the old text aside as `scores.unread`. The page never writes
+   such a score, but it could keep those that it can read.
+
 ## Playing
 
 Drag a hose end to any notch of a tank, or tap it and then tap where it should go. While you hold
@@ -20,6 +37,9 @@ it, the page shows where the water would settle. By keyboard, **E** picks up the
 
 Par is the fewest moves that solve a puzzle. It earns three stars, up to two more moves earn two,
 and any other solution earns one.
+
+The page fits windows down to 320 by 480, or 568 by 320, and scrolls in smaller ones. In the largest
+shops, opening the puzzle or finding a hint can hold it up for a second or so on a desktop.
 
 ## The rules
 
@@ -52,8 +72,8 @@ The water:
 - The shop has the same number of cups after each cup that runs, and after each move.
 - A cup goes from a covered end of one hose to the tank at its other end. The surface that it
   leaves was higher than the one that it joins, and ends up no lower.
-- Every hose of a puzzle starts dry, and no filled hose has an uncovered intake. A dry hose carries
-  nothing, and stays dry through any move of another hose.
+- Every hose of a puzzle starts dry, with its ends below the rims. No filled hose has an uncovered
+  intake. A dry hose carries nothing, and stays dry through any move of another hose.
 - After a move that's accepted, no hose has a cup that's due to run.
 
 A move:
@@ -75,34 +95,36 @@ A puzzle:
   and par. Restarting after a move brings back the first shop, and a count of 0.
 - A hint is the first move of a shortest way to the marks. If an unsolved shop gets no hint, it
   can't be solved within the number of moves that the page names.
-- Once too much water has run downhill, as the page sometimes says, no further moves meet the marks.
-  A shop can also be past saving without the page saying so.
+- A game counts as lost whenever some height, from 1 to 12 notches, has less water above it than the
+  marks need. No further moves solve a lost game. A shop can also be past saving in other ways.
 - A puzzle's code reads back as the same job, day, or size and seed, so no two share a code.
 
-The proofs stop at the edge of rules/. They take rulebook.stet as the rules, and solution.stet as
-what solving means. The rulebook shares the table of how deep each fish needs its water with the
-code.
+The proofs stop at the edge of rules/, but for one: asking again for a hint that's already been
+found starts no new search. They take rulebook.stet as the rules, and solution.stet as what solving
+means. The rulebook shares a few things with the code: the tables of how deep each fish needs its
+water and how many cups fill a notch, and the helpers that tell a hose's two ends apart.
 
 ## What's only tested
 
-- That the rulebook and that table match the rules above. There are worked examples, and every
+- That the rulebook and those tables match the rules above. There are worked examples, and every
   move along random games is compared with a separate, plain model. A full search of that model
   also confirms par for all twelve jobs, and for samples of each size and of shops with three hoses.
 - That a code goes on giving the same puzzle. The tanks, fish, hoses, marks and par are pinned for
   all twelve jobs and about a hundred random and daily shops, and a few are read back in a browser.
 - That a seed gives a puzzle at all, and one with the par that its size asks for, on a sample of
   seeds. A seed that fell short would get an easier puzzle, whose par is still proved.
-- Undo and redo, against a plain list. They keep the last 1,000 steps, a limit that no test reaches.
-- That the page does say when too much water has run downhill.
+- Undo and redo, against a plain list, and that they keep the last 1,000 steps.
+- That a playback comes to an end, and that the page says when a game is lost.
 - The page itself: that the mouse, touch and keys make the move that was meant, interrupted
-  gestures, its messages, labels and win card, its address, saved stars, and the water, marks,
-  stripes and hoses as read back from the canvas.
+  gestures, its messages, labels and win card, its address, saved stars, how it fits small windows,
+  and the water, marks, stripes and hoses as read back from the canvas.
 
 Some things are checked as the page runs, and would panic if they were wrong: that a new shop is
 stocked within the rules, that only an accepted move is played back, and any index or sum that isn't
 proved safe.
 
-The scenery was only checked by eye. The sounds play in the tests, but nobody has listened to them.
+The scenery was only checked by eye. The sounds play in the tests, and their levels have been
+measured in Chromium, but nobody has listened to them.
 
 ## The code
 
