@@ -11,23 +11,6 @@ It's written in Stet, whose pages are experimental. This one has only been tried
     stet test
     stet prove
 
-## Questions for the owner
-
-The brief doesn't settle these.
-
-1. **Should a move be refused for a dip that it would recover from?** Today it is. In `medium-1`,
-   move orange from B0 to D0, and then violet from B3 to A0. That's refused for the tetras in C,
-   though C would settle at just what they need. About 1 in 100 refusals for a fish or a spill is
-   like that. Judging only the settled shop could change pars, and the puzzles that links give.
-2. **Should an unfinished game be kept?** Today a reload, or picking another puzzle, drops its moves
-   without asking. The browser could keep each puzzle's moves instead.
-3. **Should the page always say when a shop is past saving?** Today it does only if too much water
-   has run downhill. After random play in small shops, it kept quiet about 48 of the 121 that were
-   lost, where Hint does say to undo. Saying so every time would take a full search after each move.
-4. **Should one damaged score cost the rest?** Today, if any of the saved stars can't be read, all
-   count as none, and the next win sets the old text aside as `scores.unread`. The page never writes
-   such a score, but it could keep those that it can read.
-
 ## Playing
 
 Drag a hose end to any notch of a tank, or tap it and then tap where it should go. While you hold
@@ -57,9 +40,42 @@ Where the brief is silent, this page decides:
   exactly at the surface is uncovered.
 - A cup doesn't run if it would leave its tank's surface below the other's, or below the outlet.
 - The hoses take turns, a cup each, in the order orange, violet, lime. A fish has to be safe after
-  every cup, and not just at the end.
+  every cup, so a dip that would recover still refuses the move.
 - A move is also refused if it would spill a tank, or put both ends of a hose in one tank.
 - A move that's refused, or that changes nothing, isn't counted.
+- Unasked, the page calls a shop lost only when too much water has run downhill.
+
+Unfinished games:
+
+- The browser keeps each puzzle's unfinished game. However that puzzle is opened again, it has the
+  same water, hose ends, filled and dry hoses, and count of moves. No water is played back.
+- What's kept is the game after the latest move, Undo, Redo or Restart, even if the water was still
+  running in the picture.
+- Undo then steps back through the counted moves to the start. Anything that could have been redone,
+  and anything before a Restart, is forgotten.
+- A puzzle that was left solved, or at Moves 0, has no kept game, and opens at its start.
+- The 20 unfinished games that changed most recently are kept. Opening a puzzle changes nothing.
+- Tabs on different puzzles keep each other's games. On the same puzzle, each tab plays on
+  undisturbed, and the latest change is kept.
+- A kept game that can't be read, or that the rules don't allow, is ignored whole. That puzzle opens
+  at its start, and other games and all stars are untouched.
+- If the browser won't save, play goes on.
+- Addresses and Share name only the puzzle.
+
+Stars and sound:
+
+- A saved score that isn't 1, 2 or 3 counts as unsolved, for that puzzle alone. Text that can't be
+  read as scores at all counts as none, and the next win sets it aside as `scores.unread`.
+- With Sound on, the click, tap or key press that makes a move starts the sound, or wakes it if the
+  browser has suspended it.
+
+These must always hold:
+
+- A game that comes back is one that its count of allowed moves reaches from the puzzle's start.
+  Whatever the browser holds, no fish is stranded and no cup appears or vanishes.
+- Leaving an unfinished game and coming back to it while it's kept changes neither the shop nor the
+  count.
+- One damaged score or game never costs another.
 
 ## What's proved
 
