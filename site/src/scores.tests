@@ -1,0 +1,33 @@
+import test_tabs { BrowserTab, css, open_blank_tab }
+import ./player { open_puzzle }
+
+with test_tabs
+
+fn open_with_scores(text: Str) -> BrowserTab {
+  tab = open_blank_tab()
+  tab.store(:local, "scores", text)
+  tab.visit("/")
+  tab.set_frame_rate(1)
+  tab
+}
+
+// What Puzzles shows for jobs 1 to 6.
+fn stars_shown(tab: BrowserTab) -> List<Int> {
+  tab.click("Puzzles")
+  stars = List.filled_by(6, i => tab.count(css(".jobs .tile:nth-child({i + 1}) .earned")))
+  tab.click("Close")
+  stars
+}
+
+test "one damaged score leaves the others showing, and they outlast the next win" {
+  set_time_limit(120s)
+  tab = open_with_scores(`{"stars":{"job-1":3,"job-2":?,"job-3":2}}`.replace("?", each("7", `"x"`)))
+  expect stars_shown(tab) == [3, 0, 2, 0, 0, 0]
+  expect tab.address() == "/?puzzle=job-2"
+
+  player = open_puzzle("job-6")
+  player.drag((2, 3), (0, 0), hose: 1)
+  player.drag((2, 4), (2, 2))
+  player.tab.reload()
+  expect stars_shown(player.tab) == [3, 0, 2, 0, 0, 3]
+}
