@@ -31,3 +31,31 @@ test "one damaged score leaves the others showing, and they outlast the next win
   player.tab.reload()
   expect stars_shown(player.tab) == [3, 0, 2, 0, 0, 3]
 }
+
+const not_scores: List<Text> = [
+  "0", "4", "-1", "2.5", "1e999", "99999999999999999999", "null", "true", `"3"`, `""`, "[3]",
+  `{"stars":3}`, "[".repeat(200) + "]".repeat(200),
+]
+
+test "whatever stands in a score's place, and wherever, that puzzle alone is unsolved" {
+  set_time_limit(240s)
+  damaged = each(0..3)
+  tab = open_with_scores(`{}`)
+  for value in not_scores {
+    entries =
+      List.filled_by(3, i => "\"job-{i + 1}\":" + if i == damaged { value } else { "{i + 1}" })
+    tab.store(:local, "scores", `{"stars":{` + entries.join(",") + "}}")
+    expect stars_shown(tab)
+      == List.filled_by(6, i => if i < 3 and i != damaged { i + 1 } else { 0 })
+  }
+}
+
+test "text that isn't scores at all counts as none, and the next win sets it aside" {
+  set_time_limit(120s)
+  text = each(`{"stars":{"job-1":3,"job-2":3`, `{"stars":[3,3]}`, "[3]", "three")
+  tab = open_with_scores(text)
+  expect stars_shown(tab) == [0, 0, 0, 0, 0, 0]
+  for key in ["e", "up", "enter"] { tab.press(key) }
+  expect tab.stored(:local, "scores") == `{"stars":{"job-1":3}}`
+  expect tab.stored(:local, "scores.unread") == text
+}
