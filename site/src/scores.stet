@@ -6,9 +6,19 @@ import ./rules/game { Stars }
 
 // The keys are the puzzles' codes.
 data Scores { stars: Map<Text, Stars> = Map() }
-Scores is Json
+Scores is Json { is_saved = true }
 
-live saved = storage.slot("scores", Scores {})
+data UncheckedScores { stars: Map<Text, json.RawJson> = Map() }
+UncheckedScores is Json
+
+live saved = storage.slot("scores", Scores {}, from_text: read_scores)
+
+// A damaged score is left out first, so that it costs no other.
+fn read_scores(text: Str) -> Scores? {
+  var unchecked = try json.try_decode<UncheckedScores>(text)
+  unchecked.stars.retain((_, score) => json.try_decode<Stars>(score.text()) is not none)
+  json.try_decode<Scores>(json.encode(unchecked))
+}
 
 // It's 0 for a puzzle that hasn't been solved.
 pub fn stars_for(choice: Choice) -> Int { @saved.value.stars.get(choice.code()) else 0 }
