@@ -14,6 +14,17 @@ pub fn open_puzzle(code: Str, width: Int = 1000, height: Int = 700) -> Player {
   tab = open_blank_tab()
   tab.resize(width, height)
   tab.visit("/?puzzle={code}")
+  player_of(tab, code)
+}
+
+// Changes to a job by way of Puzzles.
+pub fn Player.pick_job(edit self, number: Int) {
+  @tab.click("Puzzles")
+  @tab.click(css(".jobs .tile:nth-child({number})"))
+  self = player_of(@tab, "job-{number}")
+}
+
+fn player_of(tab: BrowserTab, code: Str) -> Player {
   tab.set_frame_rate(10)
   wait(300ms)
   box = tab.bounding_box(css("canvas"))
@@ -62,6 +73,11 @@ pub fn Player.slide(self, place: Place, finger: Int = 1) {
 pub fn Player.cups(self) -> List<Text> { @tab.texts(css(".cups")) }
 pub fn Player.message(self) -> Text { @tab.texts(css(".message"))[0] }
 pub fn Player.moves(self) -> Text { @tab.texts(css(".moves dd"))[0] }
+
+// Each tank's cups and the count, as in "2, 8, 8, Moves 1".
+pub fn Player.standing(self) -> Text {
+  "{@cups().map(label => "{label.cut(' ').0}").join(", ")}, Moves {@moves()}"
+}
 
 // The canvas's color at some height in a tank, and some share of the way across it.
 pub fn Player.color_in(self, tank: Int, notches: F64, across: F64) -> TestColor {
