@@ -17,6 +17,11 @@ pub fn open_puzzle(code: Str, width: Int = 1000, height: Int = 700) -> Player {
   player_of(tab, code)
 }
 
+pub fn Player.reload(self) {
+  @tab.reload()
+  wait(300ms)
+}
+
 // Changes to a job by way of Puzzles.
 pub fn Player.pick_job(edit self, number: Int) {
   @tab.click("Puzzles")
