@@ -4,10 +4,19 @@ import ./flow
 import ./puzzle { Puzzle }
 import ./rulebook { cups_over, state_of }
 import ./shop { Move, Shop, total_cups }
-import ./solution { after_all, begins_shortest_way, can_solve, each_move_is_best }
+import ./solution {
+  after_all, begins_shortest_way, can_solve, each_move_is_best, is_playable, solves,
+}
 import ./solver
 
-pub data Position { shop: Shop, moves: Int = 0 }
+const undo_steps = 1000
+
+// The first `moves` moves of the route led here. It may go on further, so that all the positions of
+// a resumed game can share one.
+pub data Position { shop: Shop, moves: Int = 0, route: Frozen<List<Move>> = Frozen.of([]) }
+  where 0 <= moves <= route.value.size
+
+pub fn Position.made(self) -> [Move] { @route.value[..@moves] }
 
 pub type Game {
   pub readonly puzzle: Puzzle,
@@ -18,7 +27,55 @@ pub type Game {
 pub fn Game.new(take puzzle: Puzzle) -> Game {
   claim result.puzzle == old puzzle and result.now == Position { shop: old puzzle.start, moves: 0 }
 
-  Game { now: Position { shop: puzzle.start }, puzzle, history: undo.History<Position>.new() }
+  history = undo.History<Position>.new(max_steps: undo_steps)
+  Game { now: Position { shop: puzzle.start }, puzzle, history }
+}
+
+// Makes some kept moves again. Unless they're an unfinished game, the puzzle opens at its start.
+pub fn Game.resume(puzzle: Puzzle, kept: [Move]) -> Game {
+  spec start = state_of(puzzle.start)
+  claim if is_playable(start, puzzle.marks, kept) and not solves(start, puzzle.marks, kept) {
+    result.now.made() == kept
+  } else {
+    result.now == Position { shop: puzzle.start, moves: 0 }
+  }
+
+  // These hold whatever was kept.
+  claim result.puzzle == puzzle and result.follows_from_its_moves()
+  claim total_cups(result.now.shop) == total_cups(puzzle.start)
+
+  // However long the game is, Undo has room to reach its start.
+  history = undo.History<Position>.new(max_steps: kept.size + undo_steps)
+  var game = Game { now: Position { shop: puzzle.start }, puzzle, history }
+  route = Frozen.of(kept.list())
+  for made, move in kept {
+    shop = flow.after(game.now.shop, move) catch _ { return Game(puzzle) }
+    if shop == game.now.shop or solver.meets_marks(shop, puzzle.marks) { return Game(puzzle) }
+    game.step_to(Position { shop, moves: made + 1, route })
+  }
+
+  game
+}
+
+// A player could make the counted moves from the puzzle's start, and they'd lead to this shop.
+pub spec fn Game.follows_from_its_moves(self) -> Bool {
+  start = state_of(@puzzle.start)
+  @now.made().size == @now.moves
+    and is_playable(start, @puzzle.marks, @now.made())
+    and after_all(start, @now.made()) == state_of(@now.shop)
+}
+
+pub fn Game.moves_to_keep(self) -> List<Move> {
+  claim result.is_empty() == (@is_solved() or @now.moves == 0)
+
+  if @is_solved() { [] } else { @now.made().list() }
+}
+
+pub proof fn comes_back_as_left(game: Game) {
+  require game.follows_from_its_moves() and not game.is_solved()
+
+  spec back = Game.resume(game.puzzle, game.moves_to_keep())
+  claim back.now.shop == game.now.shop and back.now.moves == game.now.moves
 }
 
 pub fn Game.is_solved(self) -> Bool {
@@ -58,9 +115,12 @@ pub fn Game.play(edit self, move: Move) -> Bool {
   claim if fails refusal { flow.after(old @now.shop, move) fails refusal }
   claim if succeeds { result == (@now.shop != old @now.shop) }
 
+  // A solved shop is left out because the page lets nobody pick up its ends.
+  claim if old @follows_from_its_moves() and not old @is_solved() { @follows_from_its_moves() }
+
   shop = flow.after(@now.shop, move)
   if shop == @now.shop { return false }
-  @step_to(Position { shop, moves: @now.moves + 1 })
+  @step_to(Position { shop, moves: @now.moves + 1, route: Frozen.of(@now.made() + [move]) })
   true
 }
 
@@ -72,6 +132,8 @@ pub fn Game.restart(edit self) {
   } else {
     identical(self, old self)
   }
+
+  claim if old @follows_from_its_moves() { @follows_from_its_moves() }
 
   if @now.moves > 0 { @step_to(Position { shop: @puzzle.start }) }
 }

@@ -49,6 +49,10 @@ const two_hoses = Choice.job(6).puzzle()
 
 type Step = play(u8) | undo | redo | restart
 
+fn picked_move(pick: u8) -> Move {
+  move_of(pick % 2, Side.all[pick / 2 % 2], pick / 4 % 3, pick / 12 % 5)
+}
+
 // The history is private to extra/undo, so no claim can say what it holds.
 test "any mix of moves, undos, redos and restarts agrees with a plain list" (steps: List<Step>) {
   set_time_limit(120s)
@@ -59,10 +63,14 @@ test "any mix of moves, undos, redos and restarts agrees with a plain list" (ste
     var next = copy positions[at]
     match step {
       :play(pick) => {
-        move = move_of(pick % 2, Side.all[pick / 2 % 2], pick / 4 % 3, pick / 12 % 5)
+        move = picked_move(pick)
         _ = game.play(move) catch _ {}
         if flow.forecast(next.shop, move) is :settles(shop) and shop != next.shop {
-          next = Position { shop, moves: next.moves + 1 }
+          next = Position {
+            shop,
+            moves: next.moves + 1,
+            route: Frozen.of(next.route.value + [move]),
+          }
         }
       }
       :restart => {
@@ -84,6 +92,60 @@ test "any mix of moves, undos, redos and restarts agrees with a plain list" (ste
     expect game.now == positions[at] and game.puzzle == two_hoses
     expect game.can_undo() == (at > 0) and game.can_redo() == (at < positions.size - 1)
   }
+}
+
+test "a game that's resumed undoes through the same shops, and stops at the start" (
+  steps: List<Step>,
+) {
+  set_time_limit(120s)
+  var game = Game(two_hoses)
+  for step in steps {
+    match step {
+      :play(pick) => if not game.is_solved() {
+        _ = game.play(picked_move(pick)) catch _ {}
+      }
+      :restart => game.restart()
+      :undo => game.undo()
+      :redo => game.redo()
+    }
+  }
+
+  var back = Game.resume(two_hoses, game.moves_to_keep())
+  if game.is_solved() { game = Game(two_hoses) }
+  expect not back.can_redo()
+  for _ in 0..=game.now.moves {
+    expect back.now.shop == game.now.shop and back.now.moves == game.now.moves
+    expect back.moves_to_keep() == game.moves_to_keep() and back.can_undo() == (game.now.moves > 0)
+    back.undo()
+    game.undo()
+  }
+}
+
+test "kept moves are ignored whole if one is refused, changes nothing or solves the shop" {
+  good = move_of(0, :first, 1, 3)
+  expect Game.resume(first_job().puzzle, [good]).now.shop.levels() == [4, 6]
+
+  bad = each(
+    move_of(0, :first, 1, 0),
+    move_of(0, :first, 0, 0),
+    move_of(7, :first, 1, 2),
+    move_of(0, :first, 9, 2),
+    good,
+    move_of(0, :first, 1, 2),
+  )
+  kept = [good, bad, move_of(0, :first, 1, 4)]
+  game = Game.resume(first_job().puzzle, kept[..each(2, 3)])
+  expect game.now == first_job().now and not game.can_undo() and not game.can_redo()
+}
+
+test "a resumed game undoes to its start, even from more than 1,000 moves" {
+  var game = first_job()
+  expect game.play(move_of(0, :first, 1, 4))
+  for i in 0..1001 { expect game.play(move_of(0, :second, 0, i % 2)) }
+  game = Game.resume(game.puzzle, game.moves_to_keep())
+  expect game.play(move_of(0, :first, 1, 3)) and game.now.moves == 1003
+  while game.can_undo() { game.undo() }
+  expect game.now.moves == 0 and game.now.shop == game.puzzle.start
 }
 
 expect [3, 4, 5, 6].map(moves => stars_for(moves, 3)) == [3, 2, 2, 1]

@@ -14,6 +14,16 @@ pub spec fn solves(start: State, marks: [Tank], moves: [Move]) -> Bool {
   after_all(start, moves) is some(state) and state.tanks == marks
 }
 
+// Each move would count: it's made in an unsolved shop, it's accepted, and it changes something.
+pub spec fn is_playable(start: State, marks: [Tank], moves: [Move]) -> Bool {
+  every made in 0..moves.size {
+    after_all(start, moves[..made]) is some(state)
+      and state.tanks != marks
+      and after_move(state, moves[made]) returns next
+      and next != state
+  }
+}
+
 // Whether there's any way at all to meet the marks in this many moves, or fewer.
 pub spec fn can_solve(state: State, marks: [Tank], moves: Int) -> Bool {
   decreases max(0, moves + 1)
