@@ -3,7 +3,7 @@
 A puzzle on a 2D canvas. Move one hose end at a time among shelves of aquariums, and bring every
 tank to its yellow mark without stranding a fish. There are twelve jobs that teach the game, a shop
 of the day, and random shops in three sizes. Each grows from a seed, so its link gives a friend the
-same puzzle. Stars are kept in the browser, but a reload starts the puzzle again.
+same puzzle. Stars and unfinished games are kept in the browser.
 
 It's written in Stet, whose pages are experimental. This one has only been tried in Chromium.
 

@@ -7,11 +7,12 @@ import ./rules/playback { Playback }
 import ./rules/shop { Move, Refusal, Shop }
 import ./scores
 import ./sound
+import ./unfinished
 
 const milliseconds_per_beat = 300.0
 
 pub var choice = opening_choice()
-pub var game = Game(@choice.puzzle())
+pub var game = unfinished.open(@choice)
 
 // Why the last move that was tried didn't happen.
 pub var refusal: Refusal? = none
@@ -47,7 +48,7 @@ pub fn shop_of_the_day() -> Choice {
 pub fn start(next: Choice) {
   leave_position()
   @choice = next
-  @game = Game(next.puzzle())
+  @game = unfinished.open(next)
 }
 
 // The address always names the puzzle, so that it can be reloaded or sent to a friend.
@@ -78,6 +79,7 @@ pub fn make(move: Move) {
   if not is_counted { return }
   @hint = none
   @playback = Playback.of(before, move)
+  unfinished.keep(@choice, @game)
   if @game.is_solved() { scores.record(@choice, @game.stars()) }
 }
 
@@ -120,16 +122,19 @@ task cheer {
 pub fn undo() {
   leave_position()
   @game.undo()
+  unfinished.keep(@choice, @game)
 }
 
 pub fn redo() {
   leave_position()
   @game.redo()
+  unfinished.keep(@choice, @game)
 }
 
 pub fn restart() {
   leave_position()
   @game.restart()
+  unfinished.keep(@choice, @game)
 }
 
 fn leave_position() {

@@ -43,7 +43,12 @@ fn Visit.try_a_move(edit self, edit rng: Rng) {
   moves = if rng.below(3) == 0 { copy @job.puzzle.solution } else { solver.possible_moves(shop) }
   move = moves[rng.below(moves.size)]
   from = shop.spot(move.end)
-  @player.drag((from.tank, from.notch), (move.to.tank, move.to.notch), hose: move.end.hose)
+
+  // Hanging an end where it already is takes two taps.
+  for _ in 0..(if from == move.to { 2 } else { 1 }) {
+    @player.drag((from.tank, from.notch), (move.to.tank, move.to.notch), hose: move.end.hose)
+  }
+
   if not @is_solved() and flow.forecast(shop, move) is :settles(next) and next != shop {
     @step_to(@steps[@at] + [next])
   }
@@ -99,10 +104,14 @@ test "however two tabs play and leave, a puzzle opens as its latest change left 
   set_time_limit(300s)
   var rng = random.new(each(0..3))
   var kept = Map<Job, Line>()
-  var visits = List.filled_by(2, _ => Visit { player: open_puzzle("job-6"), job: :two_hoses })
+  var visits =
+    List.filled_by(2, _ => Visit { player: open_puzzle("job-6", width: 390), job: :two_hoses })
   for edit visit in visits { visit.arrive(kept) }
   for _ in 0..60 {
-    visits[rng.below(2)].take_a_step(edit rng, edit kept)
+    front = rng.below(2)
+    visits[1 - front].player.tab.hide()
+    visits[front].player.tab.show()
+    visits[front].take_a_step(edit rng, edit kept)
     for visit in visits { visit.check() }
   }
 }

@@ -1,0 +1,93 @@
+import test_tabs { css }
+import ./player { Player, open_puzzle }
+
+with test_tabs
+
+const orange_to_d0 = `{"end":{"hose":0,"side":"second"},"to":{"tank":3,"notch":0}}`
+const violet_to_a0 = `{"end":{"hose":1,"side":"second"},"to":{"tank":0,"notch":0}}`
+
+fn kept_text(moves: Str) -> Text { "\{\"moves\":[{moves}]}" }
+
+fn standing_in(player: Player, code: Str) -> Text {
+  player.tab.visit("/?puzzle={code}")
+  player.standing()
+}
+
+test "a kept game with a refused move in it is ignored whole, and costs no other" {
+  set_time_limit(120s)
+  player = open_puzzle("medium-1")
+  player.drag((1, 0), (3, 0))
+  player.drag((1, 3), (0, 0), hose: 1)
+  expect player.message() == "Refused! That would strand the tetras in tank C."
+  player.reload()
+  expect player.standing() == "3, 3, 4, 9, Moves 1"
+  open_puzzle("job-6").drag((2, 3), (0, 0), hose: 1)
+
+  expect player.tab.stored(:local, "game/medium-1") == kept_text(orange_to_d0)
+  player.tab.store(:local, "game/medium-1", kept_text("{orange_to_d0},{violet_to_a0}"))
+  expect standing_in(player, "medium-1") == "3, 3, 6, 7, Moves 0"
+  expect standing_in(player, "job-6") == "2, 8, 8, Moves 1"
+}
+
+test "a kept game that can't be read opens at its start, and costs no other game or star" {
+  set_time_limit(120s)
+  player = open_puzzle("job-3")
+  player.drag((2, 3), (2, 2))
+  player.tab.store(:local, "scores", `{"stars":{"job-6":2}}`)
+  good = kept_text(violet_to_a0)
+  damaged: List<Text> = [
+    "",
+    "null",
+    "[]",
+    `{}`,
+    good.first_bytes(good.size - 1),
+    kept_text("{violet_to_a0},7"),
+    good.replace("second", "third"),
+    good.replace("0", "-1"),
+    good.replace("0", "13"),
+    good.replace("1", "99999999999999999999"),
+  ]
+
+  for text in damaged {
+    player.tab.store(:local, "game/job-6", text)
+    expect standing_in(player, "job-6") == "6, 4, 8, Moves 0" and player.tab.is_disabled("Undo")
+  }
+
+  open_puzzle("job-6").drag((2, 3), (0, 0), hose: 1)
+  expect standing_in(player, "job-6") == "2, 8, 8, Moves 1"
+  expect standing_in(player, "job-3") == "9, 4, 6, Moves 1"
+  expect player.tab.stored(:local, "scores") == `{"stars":{"job-6":2}}`
+}
+
+test "a game comes back by the bare address, another spelling or Next job, and isn't shared" {
+  set_time_limit(120s)
+  var player = open_puzzle("job-1")
+  player.drag((1, 1), (1, 3))
+  expect standing_in(player, "job-01") == "4, 6, Moves 1"
+  player.tab.visit("/")
+  expect player.standing() == "4, 6, Moves 1"
+
+  player.pick_job(3)
+  player.drag((2, 3), (2, 2))
+  player.pick_job(2)
+  for key in ["e", "up", "enter"] { player.tab.press(key) }
+  player.settle()
+  player.tab.click("Next job")
+  expect player.standing() == "9, 4, 6, Moves 1"
+  player.tab.click("Share")
+  expect player.tab.copied()?.ends_with("/?puzzle=job-3") == true
+}
+
+test "play goes on in a browser that won't save, and the next save has the whole game" {
+  set_time_limit(120s)
+  player = open_puzzle("job-5")
+  player.tab.set_storage_full(true)
+  player.drag((2, 4), (2, 1))
+  player.tab.click("Undo")
+  player.tab.click("Redo")
+  expect player.standing() == "4, 2, 2, Moves 1" and player.tab.stored_keys(:local) == []
+  player.tab.set_storage_full(false)
+  player.drag((0, 4), (1, 4))
+  player.reload()
+  expect player.standing() == "4, 3, 1, Moves 2"
+}
