@@ -1,5 +1,7 @@
 import test_tabs { css }
 import ./player { Player, open_puzzle }
+import ./rules/catalog { Choice }
+import ./rules/shop { Move }
 
 with test_tabs
 
@@ -90,4 +92,71 @@ test "play goes on in a browser that won't save, and the next save has the whole
   player.drag((0, 4), (1, 4))
   player.reload()
   expect player.standing() == "4, 3, 1, Moves 2"
+}
+
+// Makes the first move of a small shop's solution.
+fn begin_small_shop(seed: Int) {
+  puzzle = Choice.random(:small, seed).puzzle()
+  Move { end, to } = puzzle.solution[0]
+  from = puzzle.start.spot(end)
+  player = open_puzzle("small-{seed}", width: 390)
+  player.hold((from.tank, from.notch), (to.tank, to.notch))
+  player.tab.pointer_up()
+  if from == to { player.tab.press("enter") }
+  expect player.moves() == "1"
+  player.tab.close()
+}
+
+fn moves_in_small_shop(player: Player, seed: Int) -> Text {
+  player.tab.visit("/?puzzle=small-{seed}")
+  player.moves()
+}
+
+fn kept_seeds(player: Player) -> List<Int> {
+  player.tab.stored_keys(:local)
+    .filter_map(key => key.strip_prefix("game/small-")?.to_int())
+    .sorted()
+}
+
+test "the 20 games that changed last are kept, and opening one isn't a change" {
+  set_time_limit(240s)
+  for seed in 1..=20 { begin_small_shop(seed) }
+  player = open_puzzle("small-1")
+  expect player.moves() == "1"
+  begin_small_shop(21)
+  expect moves_in_small_shop(player, 1) == "0"
+  for seed in 2..=21 { expect moves_in_small_shop(player, seed) == "1" }
+
+  // An undo and a redo make the oldest game the newest.
+  player.tab.visit("/?puzzle=small-2")
+  for key in ["z", "y"] { player.tab.press(key) }
+  begin_small_shop(22)
+  expect kept_seeds(player) == [2] + List.filled_by(19, i => i + 4)
+}
+
+test "a game that's damaged, dropped or unsaved never crowds out a sound one" {
+  set_time_limit(240s)
+  for seed in 1..=20 { begin_small_shop(seed) }
+  player = open_puzzle("small-20")
+  tab = player.tab
+  tab.click("Restart")
+  tab.store(:local, "game/small-19", "damaged")
+  tab.store(:local, "game/small-18", kept_text(violet_to_a0))
+  tab.store(:local, "scores", `{"stars":{"job-6":2}}`)
+  for seed in 21..=23 { begin_small_shop(seed) }
+  sound_ones = List.filled_by(17, i => i + 1) + [21, 22, 23]
+  expect kept_seeds(player) == sound_ones
+
+  tab.visit("/?puzzle=job-1")
+  tab.set_storage_full(true)
+  for key in ["e", "up", "up", "enter"] { tab.press(key) }
+  expect player.moves() == "1" and kept_seeds(player) == sound_ones
+  tab.set_storage_full(false)
+
+  // Losing the order loses no game.
+  tab.store(:local, "game-order", "damaged")
+  tab.visit("/?puzzle=small-1")
+  for key in ["z", "y"] { tab.press(key) }
+  expect kept_seeds(player) == sound_ones
+  expect tab.stored(:local, "scores") == `{"stars":{"job-6":2}}`
 }
