@@ -49,12 +49,14 @@ pub fn Game.resume(puzzle: Puzzle, kept: [Move]) -> Game {
   var game = Game { now: Position { shop: puzzle.start }, puzzle, history }
   route = Frozen.of(kept.list())
   for made, move in kept {
+    invariant game.now.made() == kept[..made] and game.follows_from_its_moves()
+
     shop = flow.after(game.now.shop, move) catch _ { return Game(puzzle) }
-    if shop == game.now.shop or solver.meets_marks(shop, puzzle.marks) { return Game(puzzle) }
+    if game.is_solved() or shop == game.now.shop { return Game(puzzle) }
     game.step_to(Position { shop, moves: made + 1, route })
   }
 
-  game
+  if game.is_solved() { Game(puzzle) } else { game }
 }
 
 // A player could make the counted moves from the puzzle's start, and they'd lead to this shop.
