@@ -7,6 +7,7 @@ import functools
 import http.server
 import json
 import os
+import re
 import shutil
 import signal
 import subprocess
@@ -138,6 +139,18 @@ class Page:
         assert states == ["running"], f"{case}: the sound is {states}"
 
 
+def find_notches(page):
+    """A point at each notch of tank B, found by carrying an end up it and reading the forecast."""
+    page.open_first_job()
+    page.press("e")
+    label, heights = page.middle_of(".tank:nth-child(2)"), {}
+    for y in range(int(label["y"]), 0, -10):
+        page.send("Input.dispatchMouseEvent", type="mouseMoved", x=label["x"], y=y)
+        if found := re.match(r"In tank B, notch (\d)", page.text(".message")):
+            heights.setdefault(int(found[1]), []).append(y)
+    return {notch: {"x": label["x"], "y": sum(ys) / len(ys)} for notch, ys in heights.items()}
+
+
 def check_first_move(page):
     page.open_first_job()
     page.press("e", "ArrowUp", "Enter")
@@ -152,7 +165,51 @@ def check_sound_off(page):
     assert page.text(".win h3") == "Solved in 1 move"
 
 
-CHECKS = [check_first_move, check_sound_off]
+def check_every_way_to_move(page):
+    at = find_notches(page)
+    ways = {
+        "keys": lambda a, b: page.press("e", *["ArrowDown"] * a, *["ArrowUp"] * b, "Enter"),
+        "a mouse's drag": lambda a, b: page.mouse(at[a], at[b]),
+        "two clicks": lambda a, b: [page.mouse(at[notch], at[notch]) for notch in (a, b)],
+        "a finger's drag": lambda a, b: page.finger(at[a], at[b]),
+        "two taps": lambda a, b: [page.finger(at[notch], at[notch]) for notch in (a, b)],
+    }
+
+    for way, move in ways.items():
+        page.open_first_job()
+        for kind, start, end in [("first", 1, 3), ("refused", 3, 0), ("winning", 3, 2)]:
+            move(start, end)
+            page.expect_sound(f"a {kind} move by {way}")
+            page.suspend_sound()
+        assert page.text(".win h3") == "Solved in 2 moves"
+
+
+def check_sound_turned_on_later(page):
+    page.open_first_job()
+    page.toggle_sound()
+    page.press("e", "ArrowUp", "Enter")
+    page.toggle_sound()
+    assert page.run("contexts[0]?.isAllowed"), "turning Sound on didn't start it"
+
+    page.settle()
+    page.suspend_sound()
+    page.press("z")
+    page.settle()
+    page.press("y")
+    page.expect_sound("a win by Redo")
+
+
+def check_suspended_midway(page):
+    """Tones that waited for a suspended sound would all blare out at the next move."""
+    page.open_first_job()
+    page.run("addEventListener('keyup', () => setTimeout(() => contexts[0]?.suspend()))")
+    page.press("e", "ArrowUp", "Enter")
+    assert all(page.tones()), "tones were left waiting"
+    assert page.run("contexts[0].state") == "suspended"
+
+
+CHECKS = [check_first_move, check_sound_off, check_every_way_to_move, check_sound_turned_on_later,
+          check_suspended_midway]
 
 
 class QuietHandler(http.server.SimpleHTTPRequestHandler):
