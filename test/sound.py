@@ -21,8 +21,12 @@ import time
 STRICT_SOUND = """
 window.contexts = [];
 window.tones = [];
-const gestures = ["click", "keydown", "pointerup", "touchend"];
-const isInGesture = () => window.event?.isTrusted && gestures.includes(window.event.type);
+
+let gesture;
+for (const type of ["click", "keydown", "pointerup", "touchend"]) {
+  addEventListener(type, event => { if (event.isTrusted) gesture = event; }, true);
+}
+const isInGesture = () => gesture && gesture.eventPhase !== Event.NONE;
 
 window.AudioContext = class extends AudioContext {
   state = "suspended";
@@ -37,7 +41,9 @@ window.AudioContext = class extends AudioContext {
   resume() {
     if (!isInGesture()) return new Promise(() => {});
     this.isAllowed = true;
-    return new Promise(done => setTimeout(() => { this.state = "running"; done(); }));
+    return new Promise(done => setTimeout(done)).then(() => {
+      if (this.isAllowed) this.state = "running";
+    });
   }
 
   async suspend() {
@@ -191,12 +197,12 @@ def check_sound_turned_on_later(page):
     page.toggle_sound()
     assert page.run("contexts[0]?.isAllowed"), "turning Sound on didn't start it"
 
-    page.settle()
-    page.suspend_sound()
-    page.press("z")
-    page.settle()
-    page.press("y")
-    page.expect_sound("a win by Redo")
+    for away, back in [("z", "y"), ("r", "z")]:
+        page.press(away)
+        page.settle()
+        page.suspend_sound()
+        page.press(back)
+        page.expect_sound(f"a win that {back} brings back")
 
 
 def check_suspended_midway(page):

@@ -68,6 +68,7 @@ pub fn ask_for_hint() {
 }
 
 pub fn make(move: Move) {
+  sound.wake()
   clear_effects()
   before = @shop
   is_counted = @game.play(move) catch reason {
@@ -119,13 +120,16 @@ task cheer {
   sound.cheer()
 }
 
+// Undo and Redo can each bring back a win, and its cheer.
 pub fn undo() {
+  sound.wake()
   leave_position()
   @game.undo()
   unfinished.keep(@choice, @game)
 }
 
 pub fn redo() {
+  sound.wake()
   leave_position()
   @game.redo()
   unfinished.keep(@choice, @game)

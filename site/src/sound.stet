@@ -5,10 +5,24 @@ import storage
 live setting = storage.slot("sound", true)
 pub live is_on = @setting.value
 
-// A browser allows sound only after a click or a key press, so this is made for the first tone.
 var audio: AudioContext? = none
 
-pub fn toggle() { @setting.set(not @is_on) }
+pub fn toggle() {
+  @setting.set(not @is_on)
+  wake()
+}
+
+// A strict browser lets sound start or resume only during a click, a tap or a key press. Most tones
+// come later than that, so call this in the gesture that leads to them.
+pub action wake() {
+  // A browser that refuses to resume may never answer.
+  restart if running
+
+  if not @is_on { return }
+  if @audio is none and window.supports("AudioContext") { @audio = AudioContext() }
+  context = @audio else return
+  await context.resume() catch _ {}
+}
 
 // A drip's pitch rises as its tank fills.
 pub fn drip(cups: Int) {
@@ -32,8 +46,11 @@ pub fn cheer() {
 
 fn slide(from: F64, to: F64, seconds: F64, delay: F64 = 0.0) {
   if not @is_on { return }
-  if @audio is none and window.supports("AudioContext") { @audio = AudioContext() }
   context = @audio else return
+
+  // Tones would pile up while the sound is suspended, and all play at once when it wakes.
+  if context.state != :running and not wake.running { return }
+
   start = context.current_time + delay
   tone = OscillatorNode(context)
   tone.frequency.set_value_at_time(from, start)
