@@ -111,8 +111,8 @@ A puzzle:
   and par. Restarting after a move brings back the first shop, and a count of 0.
 - A hint is the first move of a shortest way to the marks. If an unsolved shop gets no hint, it
   can't be solved within the number of moves that the page names.
-- A game counts as lost whenever some height, from 1 to 12 notches, has less water above it than the
-  marks need. No further moves solve a lost game. A shop can also be past saving in other ways.
+- A game counts as lost just when some height, from 1 to 12 notches, has less water above it than
+  the marks need. No further moves solve a lost game. A shop can also be past saving in other ways.
 - A puzzle's code reads back as the same job, day, or size and seed, so no two share a code.
 
 The proofs stop at the edge of rules/, but for one: asking again for a hint that's already been

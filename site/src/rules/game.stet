@@ -93,9 +93,9 @@ pub fn Game.is_lost(self) -> Bool {
     solver.lost_for_good(@now.shop, @puzzle.marks, moves)
   }
 
-  // It never keeps quiet when some height has less water above it than the marks need.
-  claim every height in 1..=12 {
-    if cups_over(@now.shop.tanks, height) < cups_over(@puzzle.marks, height) { result }
+  // It says so just when some height has less water above it than the marks need.
+  claim result == any height in 1..=12 {
+    cups_over(@now.shop.tanks, height) < cups_over(@puzzle.marks, height)
   }
 
   solver.has_sunk_too_far(@now.shop, @puzzle.marks)
