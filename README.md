@@ -5,10 +5,11 @@ tank to its yellow mark without stranding a fish. There are twelve jobs that tea
 of the day, and random shops in three sizes. Each grows from a seed, so its link gives a friend the
 same puzzle. Stars and unfinished games are kept in the browser.
 
-It's written in Stet, whose pages are experimental. This one has only been tried in Chromium.
+It's written in Stet, whose pages are experimental. This one has only been tried in Chromium, and not
+in Safari or Firefox.
 
-    stet run --watch    # serves it at http://127.0.0.1:8080
-    stet test
+    stet run --watch       # serves it at http://127.0.0.1:8080
+    stet test --scripts    # test/sound.py needs Python 3.10 as well as Chromium
     stet prove
 
 ## Playing
@@ -54,12 +55,13 @@ Unfinished games:
 - Undo then steps back through the counted moves to the start. Anything that could have been redone,
   and anything before a Restart, is forgotten.
 - A puzzle that was left solved, or at Moves 0, has no kept game, and opens at its start.
-- The 20 unfinished games that changed most recently are kept. Opening a puzzle changes nothing.
+- The 20 unfinished games that changed most recently are kept. Opening a puzzle changes nothing. A
+  damaged game counts as the oldest.
 - Tabs on different puzzles keep each other's games. On the same puzzle, each tab plays on
-  undisturbed, and the latest change is kept.
+  undisturbed, and the latest change is kept. Picking the puzzle that's open leaves it as it is.
 - A kept game that can't be read, or that the rules don't allow, is ignored whole. That puzzle opens
   at its start, and other games and all stars are untouched.
-- If the browser won't save, play goes on.
+- If the browser won't save, play goes on without a notice, and what was last saved stays.
 - Addresses and Share name only the puzzle.
 
 Stars and sound:
@@ -67,7 +69,7 @@ Stars and sound:
 - A saved score that isn't 1, 2 or 3 counts as unsolved, for that puzzle alone. Text that can't be
   read as scores at all counts as none, and the next win sets it aside as `scores.unread`.
 - With Sound on, the click, tap or key press that makes a move starts the sound, or wakes it if the
-  browser has suspended it.
+  browser has suspended it. So do Undo, Redo and turning Sound on.
 
 These must always hold:
 
@@ -115,10 +117,21 @@ A puzzle:
   the marks need. No further moves solve a lost game. A shop can also be past saving in other ways.
 - A puzzle's code reads back as the same job, day, or size and seed, so no two share a code.
 
-The proofs stop at the edge of rules/, but for one: asking again for a hint that's already been
-found starts no new search. They take rulebook.stet as the rules, and solution.stet as what solving
-means. The rulebook shares a few things with the code: the tables of how deep each fish needs its
-water and how many cups fill a notch, and the helpers that tell a hose's two ends apart.
+A kept game:
+
+- Whatever the browser holds, a puzzle opens at a shop that its count of allowed moves reaches from
+  the start, with as many cups as the start has.
+- Kept moves come back whole if each is accepted, changes the shop and leaves it unsolved. Otherwise
+  the puzzle opens at its start.
+- An unsolved game that got where it is by moves and restarts has the same shop and count when it's
+  resumed from its moves. A game has none to keep just when it's solved or at Moves 0. Undo, redo
+  and storing the moves are only tested.
+
+The proofs stop at the edge of rules/, but for the first of those, and two more: reading a kept game
+saves nothing, and asking again for a hint that's already been found starts no new search. They take
+rulebook.stet as the rules, and solution.stet as what playing and solving mean. The rulebook shares
+a few things with the code: the tables of how deep each fish needs its water and how many cups fill
+a notch, and the helpers that tell a hose's two ends apart.
 
 ## What's only tested
 
@@ -129,7 +142,12 @@ water and how many cups fill a notch, and the helpers that tell a hose's two end
   all twelve jobs and about a hundred random and daily shops, and a few are read back in a browser.
 - That a seed gives a puzzle at all, and one with the par that its size asks for, on a sample of
   seeds. A seed that fell short would get an easier puzzle, whose par is still proved.
-- Undo and redo, against a plain list, and that they keep the last 1,000 steps.
+- Undo and redo, against a plain list, and that they keep the last 1,000 steps. A game that comes
+  back has room for its kept moves besides.
+- That each change is saved and read back, against a plain model of two tabs that play at random.
+  The limit of 20, damaged games and scores, and a browser that won't save have worked examples.
+- That every way of making a move starts or wakes the sound, and that Sound off plays no tone. That's
+  in Chromium, with a stand-in for a browser that allows sound only during a gesture.
 - That a playback comes to an end, and that the page says when a game is lost.
 - The page itself: that the mouse, touch and keys make the move that was meant, interrupted
   gestures, its messages, labels and win card, its address, saved stars, how it fits small windows,
@@ -147,7 +165,9 @@ measured in Chromium, but nobody has listened to them.
 In site/src, rules/ has the game, with no vars or views, and scene/ draws a frame from plain values.
 In rules/, rulebook.stet, solution.stet and proofs/ are only for the prover, and are never built.
 play.stet, hand.stet and scores.stet hold the state, and app.stet puts the views together.
+unfinished.stet keeps each game's moves under `game/CODE`, and their order under `game-order`.
 
 It uses Stet's look, icons, dialog, toasts, shortcuts and extra/undo. It leaves out tooltips, since
 the buttons show their labels, and tabs and menus, since one dialog has room for every puzzle.
-extra/gestures is for panning and zooming, and the shop always fits its canvas.
+extra/gestures is for panning and zooming, and the shop always fits its canvas. Games use Storage
+directly, since a slot has one fixed key, and records are loaded and saved only after a wait.
