@@ -5,8 +5,8 @@ tank to its yellow mark without stranding a fish. There are twelve jobs that tea
 of the day, and random shops in three sizes. Each grows from a seed, so its link gives a friend the
 same puzzle. Stars and unfinished games are kept in the browser.
 
-It's written in Stet, whose pages are experimental. This one has only been tried in Chromium, and not
-in Safari or Firefox.
+It's written in Stet, whose pages are experimental. This one has only been tried in Chromium, and
+not in Safari or Firefox.
 
     stet run --watch       # serves it at http://127.0.0.1:8080
     stet test --scripts    # test/sound.py needs Python 3.10 as well as Chromium
@@ -146,8 +146,8 @@ a notch, and the helpers that tell a hose's two ends apart.
   back has room for its kept moves besides.
 - That each change is saved and read back, against a plain model of two tabs that play at random.
   The limit of 20, damaged games and scores, and a browser that won't save have worked examples.
-- That every way of making a move starts or wakes the sound, and that Sound off plays no tone. That's
-  in Chromium, with a stand-in for a browser that allows sound only during a gesture.
+- That every way of making a move starts or wakes the sound, and that Sound off plays no tone.
+  That's in Chromium, with a stand-in for a browser that allows sound only during a gesture.
 - That a playback comes to an end, and that the page says when a game is lost.
 - The page itself: that the mouse, touch and keys make the move that was meant, interrupted
   gestures, its messages, labels and win card, its address, saved stars, how it fits small windows,
