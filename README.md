@@ -3,7 +3,8 @@
 A puzzle on a 2D canvas. Move one hose end at a time among shelves of aquariums, and bring every
 tank to its yellow mark without stranding a fish. There are twelve jobs that teach the game, a shop
 of the day, and random shops in three sizes. Each grows from a seed, so its link gives a friend the
-same puzzle. Stars and unfinished games are kept in the browser.
+same puzzle. In the Workshop, players build shops of their own, and send those by link too. Stars,
+unfinished games, the draft and built shops are kept in the browser.
 
 It's written in Stet, whose pages are experimental. This one has only been tried in Chromium, and
 not in Safari or Firefox.
@@ -56,7 +57,8 @@ Unfinished games:
   and anything before a Restart, is forgotten.
 - A puzzle that was left solved, or at Moves 0, has no kept game, and opens at its start.
 - The 20 unfinished games that changed most recently are kept. Opening a puzzle changes nothing. A
-  damaged game counts as the oldest.
+  damaged game counts as the oldest. If two tabs save at the same moment, or the saved order of the
+  games is damaged, the game that's dropped next may not be the oldest.
 - Tabs on different puzzles keep each other's games. On the same puzzle, each tab plays on
   undisturbed, and the latest change is kept. Picking the puzzle that's open leaves it as it is.
 - A kept game that can't be read, or that the rules don't allow, is ignored whole. That puzzle opens
@@ -71,13 +73,63 @@ Stars and sound:
 - With Sound on, the click, tap or key press that makes a move starts the sound, or wakes it if the
   browser has suspended it. So do Undo, Redo and turning Sound on.
 
+The Workshop's draft:
+
+- The browser keeps one draft. "Copy the open puzzle" replaces it with that puzzle's start. A
+  missing or damaged draft begins that way as the Workshop opens, and is kept from then on.
+- A draft has 2 to 5 tanks. Each has a shelf 0 to 6 notches up, a height of 3 to 5 notches, 1 to 3
+  cups to a notch, any resident, and whole cups. It has 1 to 3 dry hoses, and no water runs.
+- A new tank comes last: shelf 0, height 4, 2 cups to a notch, a snail, empty. A new hose comes
+  last, joining A0 to B0. When one is removed, later letters or colors close up.
+- An edit is refused, with its reason, if it would break those limits, strand a fish, spill, put
+  both ends in one tank, or leave an end in a removed tank, or at or above a rim. Nothing is
+  adjusted to make it fit.
+- Undo and Redo cover edits and copying, until a reload. An edit that changes nothing isn't a step.
+- Each tab edits undisturbed, and the latest change is kept. If the Workshop opens on a draft that
+  another tab has changed, it has nothing to undo. If the browser won't save, the tab keeps its
+  draft until a reload.
+- The open puzzle waits as it was, and the address goes on naming it. Share gives way to a button
+  that leaves the Workshop or the trial.
+
+Trying and finishing:
+
+- "Try it" plays the draft by the usual rules, with no marks, hints or lost warning. It allows five
+  counted moves with one hose, else four, and refuses more. Leaving the trial forgets its moves.
+- "Finish" puts the marks where the trial's water settles. It's refused if every tank has its
+  starting cups. It earns no stars, and leaves the draft.
+- A name is plain text, trimmed, or "My shop" if that leaves nothing. One of more than 30 characters
+  is refused. They're counted as Unicode code points, so 🐟 is one and a flag is two.
+- The puzzle then opens under that name, with its unfinished game if it has one. Par is the fewest
+  moves, and the page says so if the builder took more. After a win, "Another shop" gives a random
+  medium one.
+
+Built shops and their links:
+
+- A link has the name, the start, the trial's moves and the marks. It needs nothing that's saved,
+  and par is worked out again as it opens.
+- A link is damaged if it can't be read, breaks the limits above, or has moves that don't lead to
+  its marks. Any bad code, even an empty one, opens what the bare address would, and the page says
+  that the link was damaged.
+- Built shops with the same start and marks are one puzzle, whatever the name or trial, and
+  whichever way round a hose was hung. They share stars and an unfinished game, among the 20, but
+  never with a seeded puzzle. Picking the open puzzle under another name changes only its name.
+- "My shops" lists each puzzle that was finished in this browser once, with its latest name and its
+  stars, latest finished first. Removing one leaves its link, stars and game. Tabs keep each other's
+  shops.
+- If the browser won't save, Finish still works, and says to keep the link.
+
 These must always hold:
 
 - A game that comes back is one that its count of allowed moves reaches from the puzzle's start.
   Whatever the browser holds, no fish is stranded and no cup appears or vanishes.
 - Leaving an unfinished game and coming back to it while it's kept changes neither the shop nor the
   count.
-- One damaged score or game never costs another.
+- One damaged score, game or entry of My shops never costs another.
+- A code goes on giving the puzzle that it gives today.
+- Whatever a link or the browser holds, a built shop that opens has an unsolved start, with safe
+  fish and dry hoses. It can be solved in par moves, and in no fewer.
+- A link gives everyone exactly the shop and marks that were finished.
+- Building, trying and finishing change no puzzle's stars or unfinished game.
 
 ## What's proved
 
