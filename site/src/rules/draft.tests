@@ -1,7 +1,6 @@
 import ./catalog { Choice, ShopSize, job_count }
 import ./helpers { dry, move_of, tank_on }
-
-fn job(number: Int) -> Draft { Draft.copy_of(Choice.job(number).puzzle().start) }
+import ./samples { job_draft }
 
 test "any puzzle's start can be copied" {
   set_time_limit(120s)
@@ -13,7 +12,7 @@ test "any puzzle's start can be copied" {
 }
 
 test "an edit that would do harm is refused with its reason" {
-  draft = job(6)
+  draft = job_draft(6)
   [_, b, c] = draft.plan().tanks else panic("job 6 has three tanks")
   expect draft.after(:change_tank(1, TankPlan { ..b, resident: :goldfish })) fails Flaw.strands(
     1,
@@ -29,7 +28,7 @@ test "an edit that would do harm is refused with its reason" {
 }
 
 test "an edit changes only what it names, and runs no water" {
-  var draft = job(6)
+  var draft = job_draft(6)
   draft = draft.after(:change_tank(1, TankPlan { ..draft.plan().tanks[1], cups: 3 }))
   draft = draft.after(:change_tank(0, TankPlan { ..draft.plan().tanks[0], width: :medium }))
   draft = draft.after(:hang(move_of(1, :second, 0, 0)))
@@ -38,7 +37,7 @@ test "an edit changes only what it names, and runs no water" {
 }
 
 test "a new tank or hose comes last, and later ones close up when one is removed" {
-  var draft = job(3).after(:remove_tank(1))
+  var draft = job_draft(3).after(:remove_tank(1))
   expect draft.shop.levels() == [2, 13] and draft.shop.hoses == [dry((1, 3), (0, 2))]
   draft = draft.after(:add_tank).after(:add_hose)
   expect draft.shop.tanks[2] == tank_on(0, 0, width: :medium, resident: :snail, height: 4)
@@ -49,7 +48,7 @@ test "a new tank or hose comes last, and later ones close up when one is removed
 
 test "a draft keeps 2 to 5 tanks, and 1 to 3 hoses" {
   set_time_limit(120s)
-  (smallest, largest) = (job(1), job(12))
+  (smallest, largest) = (job_draft(1), job_draft(12))
   for tank in 0..2 {
     expect smallest.after(:remove_tank(tank)) fails Flaw.tank_count
   }

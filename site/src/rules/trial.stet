@@ -1,0 +1,68 @@
+// Playing a draft, to find out where its marks should go.
+import extra/undo
+import ./draft { Draft }
+import ./flow
+import ./rulebook { state_of }
+import ./shop { Move, Refusal, Shop }
+import ./solution { after_all }
+
+// Finding par means trying every shorter way, and more moves would keep someone waiting.
+pub fn move_limit(start: Draft) -> Int {
+  if start.shop.hoses.size == 1 { 5 } else { 4 }
+}
+
+pub type Outcome = counted | unchanged | refused(Refusal) | out_of_moves
+
+// Some counted moves from a draft, and the shop that they lead to.
+pub type Attempt {
+  pub readonly start: Draft,
+  pub readonly moves: List<Move>,
+  pub readonly shop: Shop,
+}
+  claim after_all(state_of(@start.shop), @moves) == state_of(@shop)
+  claim @moves.size <= 4 or (@moves.size == 5 and @start.shop.hoses.size == 1)
+
+pub fn Attempt.new(start: Draft) -> Attempt { Attempt { start, moves: [], shop: start.shop } }
+
+pub fn Attempt.play(edit self, move: Move) -> Outcome {
+  shop = flow.after(@shop, move) catch refusal { return :refused(refusal) }
+  if shop == @shop { return :unchanged }
+  if @moves.size == move_limit(@start) { return :out_of_moves }
+  @moves.push(move)
+  @shop = shop
+  :counted
+}
+
+pub fn Attempt.has_moved_water(self) -> Bool { @shop.levels() != @start.shop.levels() }
+
+// An attempt, and the way back.
+pub type Trial { pub readonly now: Attempt, history: undo.History<Attempt> }
+
+pub fn Trial.new(start: Draft) -> Trial {
+  Trial { now: Attempt(start), history: undo.History<Attempt>.new() }
+}
+
+// What `play` would answer.
+pub fn Trial.outcome_of(self, move: Move) -> Outcome {
+  var next = copy @now
+  next.play(move)
+}
+
+pub fn Trial.play(edit self, move: Move) -> Outcome {
+  before = copy @now
+  outcome = @now.play(move)
+  if outcome == :counted { @history.record(before) }
+  outcome
+}
+
+// As in a game, starting over can be undone.
+pub fn Trial.restart(edit self) {
+  if @now.moves.is_empty() { return }
+  @history.record(@now)
+  @now = Attempt(@now.start)
+}
+
+pub fn Trial.can_undo(self) -> Bool { @history.can_undo() }
+pub fn Trial.can_redo(self) -> Bool { @history.can_redo() }
+pub fn Trial.undo(edit self) { @history.undo(edit @now) }
+pub fn Trial.redo(edit self) { @history.redo(edit @now) }
