@@ -2,11 +2,13 @@
 // notch, and checks each cup after it has been poured.
 import random
 import ./arrangement { arrange }
+import ./built { BuiltShop }
 import ./catalog { Choice, ShopSize, job_count }
 import ./flow
 import ./helpers { move_of, tank_on }
 import ./hose { Side }
 import ./puzzle { Puzzle, Recipe, generate }
+import ./samples { random_attempt }
 import ./shop { Move, Shop }
 import ./solver
 
@@ -203,4 +205,19 @@ test "with three hoses, the solver finds every level that the model reaches in t
 
     expect solver.shortest(start, marks, 2)?.size == moves
   }
+}
+
+test "in the model, a built shop can be solved in par, and in no fewer moves" {
+  set_time_limit(240s)
+  var pars = Set<Int>()
+  for seed in 0..150 {
+    attempt = random_attempt(seed)
+    built = BuiltShop.of("Any", attempt) else continue
+    puzzle = built.puzzle()
+    expect puzzle.start == attempt.start.shop and puzzle.marks == attempt.shop.tanks
+    expect_par(puzzle, puzzle.par())
+    pars.add(puzzle.par())
+  }
+
+  expect pars == Set.of([1, 2, 3, 4, 5])
 }

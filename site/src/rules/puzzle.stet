@@ -40,6 +40,16 @@ pub proof fn par_is_never_beaten(puzzle: Puzzle, moves: [Move]) {
   spare_moves_do_no_harm(state_of(puzzle.start), puzzle.marks, moves.size, puzzle.par() - 1)
 }
 
+// Knowing one solution spares the search its last round, which is by far the longest.
+pub fn Puzzle.solved_by(start: Shop, marks: [Tank], moves: [Move]) -> Puzzle {
+  proved require solves(state_of(start), marks, moves)
+  proved require every hose in start.hoses { not hose.is_filled and is_below_rims(hose, start.tanks) }
+  claim result.start == start and result.marks == marks and result.solution.size <= moves.size
+
+  shorter = solver.shortest(start, marks, moves.size - 1)
+  Puzzle { start, marks, solution: shorter else moves.list() }
+}
+
 // A puzzle whose solution may not be the shortest.
 type Draft { start: Shop, marks: List<Tank>, solution: List<Move>, has_chain: Bool }
   claim solves(state_of(@start), @marks, @solution)

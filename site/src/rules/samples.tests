@@ -1,9 +1,13 @@
 // Drafts and trials that several tests use.
+import random { Rng }
+import ./built { BuiltShop, Name }
 import ./catalog { Choice }
 import ./draft { Draft }
 import ./helpers { dry, move_of, tank_on }
 import ./shop { Move, Shop }
-import ./tank { Resident, Tank }
+import ./solver
+import ./tank { Resident, Tank, Width }
+import ./trial { Attempt }
 
 pub fn job_draft(number: Int) -> Draft { Draft.copy_of(Choice.job(number).puzzle().start) }
 
@@ -33,3 +37,43 @@ pub const four_moves: List<Move> = [
   move_of(0, :second, 4, 2),
   move_of(2, :first, 0, 1),
 ]
+
+pub fn finished(name: Name, start: Draft, moves: [Move]) -> BuiltShop {
+  var attempt = Attempt(start)
+  for move in moves { expect attempt.play(move) == :counted }
+  BuiltShop.of(name, attempt) else panic("no water has moved")
+}
+
+// Any draft that the limits allow.
+pub fn random_draft(edit rng: Rng) -> Draft {
+  var tanks = List<Tank>()
+  for _ in 0..2 + rng.below(4) {
+    (width, resident) = (Width.all[rng.below(3)], Resident.all[rng.below(4)])
+    height = 3 + rng.below(3)
+    least = resident.depth_needed * width.cups_per_notch
+    cups = least + rng.below(height * width.cups_per_notch - least + 1)
+    tanks.push(tank_on(rng.below(7), cups, width: width, resident: resident, height: height))
+  }
+
+  hoses = List.filled_by(1 + rng.below(3), _ => {
+    one = rng.below(tanks.size)
+    other = (one + 1 + rng.below(tanks.size - 1)) % tanks.size
+    dry((one, rng.below(tanks[one].height)), (other, rng.below(tanks[other].height)))
+  })
+
+  Draft.copy_of(Shop(tanks, hoses))
+}
+
+// It prefers moves that run water, which make for a higher par.
+pub fn random_attempt(seed: Int) -> Attempt {
+  var rng = random.new(seed)
+  var attempt = Attempt(random_draft(edit rng))
+  for _ in 0..60 {
+    moves = solver.possible_moves(attempt.shop)
+    var next = copy attempt
+    _ = next.play(moves[rng.below(moves.size)])
+    if next.shop.tanks != attempt.shop.tanks or rng.below(10) == 0 { attempt = next }
+  }
+
+  attempt
+}

@@ -22,7 +22,9 @@ pub type Attempt {
   claim after_all(state_of(@start.shop), @moves) == state_of(@shop)
   claim @moves.size <= 4 or (@moves.size == 5 and @start.shop.hoses.size == 1)
 
-pub fn Attempt.new(start: Draft) -> Attempt { Attempt { start, moves: [], shop: start.shop } }
+pub fn Attempt.new(take start: Draft) -> Attempt {
+  Attempt { shop: copy start.shop, start, moves: [] }
+}
 
 pub fn Attempt.play(edit self, move: Move) -> Outcome {
   shop = flow.after(@shop, move) catch refusal { return :refused(refusal) }

@@ -1,0 +1,30 @@
+// A shop that someone has finished in the Workshop.
+import unicode
+import ./puzzle { Puzzle }
+import ./trial { Attempt }
+
+pub const max_name_length = 30
+
+pub type Name = Text where 1 <= it.char_count() <= max_name_length and unicode.trim(it) == it
+
+// Returns none if the name is too long.
+pub fn name_from(typed: Str) -> Name? {
+  trimmed = unicode.trim(typed)
+  Name.of(if trimmed.is_empty() { "My shop" } else { trimmed })
+}
+
+// Its marks are where the attempt left the water, so they can always be reached.
+pub type BuiltShop { pub readonly name: Name, pub readonly attempt: Attempt }
+  claim @attempt.shop.levels() != @attempt.start.shop.levels()
+
+// Returns none if every tank has its starting cups.
+pub fn BuiltShop.of(name: Name, attempt: Attempt) -> BuiltShop? {
+  if attempt.has_moved_water() { BuiltShop { name, attempt } } else { none }
+}
+
+pub fn BuiltShop.puzzle(self) -> Puzzle {
+  claim result.start == @attempt.start.shop and result.marks == @attempt.shop.tanks
+  claim result.start.tanks != result.marks and 1 <= result.par() <= @attempt.moves.size
+
+  Puzzle.solved_by(@attempt.start.shop, @attempt.shop.tanks, @attempt.moves)
+}
