@@ -20,6 +20,7 @@ fn current_message() -> Message {
     return Message { text: "Dip it in a tank, or let go here to put it back." }
   }
 
+  if play.notice is some(notice) { return notice }
   if play.playback is not none { return Message { text: "The water is running…" } }
   if play.refusal is some(refusal) {
     return Message { text: "Refused! That would {words.harm(refusal, play.shop)}.", tone: :bad }

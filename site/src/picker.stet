@@ -86,7 +86,7 @@ pub view WinCard() {
 fn next_choice() -> Choice {
   match play.choice {
     :job(_) => play.choice.next_job() else random_shop(:large)
-    :daily(_) => random_shop(:medium)
+    :daily(_) | :built(_) => random_shop(:medium)
     :random(size, _) => random_shop(size)
   }
 }

@@ -8,6 +8,7 @@ import ./rules/shop { Move, Refusal, Shop }
 import ./scores
 import ./sound
 import ./unfinished
+import ./words { Message }
 
 const milliseconds_per_beat = 300.0
 
@@ -16,6 +17,9 @@ pub var game = unfinished.open(@choice)
 
 // Why the last move that was tried didn't happen.
 pub var refusal: Refusal? = none
+
+// Something to say in place of the usual message, until the player next does anything.
+pub var notice = opening_notice()
 
 pub type Hint = move(Move) | go_back
 
@@ -39,6 +43,11 @@ pub live suggested: Move? = match @hint {
 fn opening_choice() -> Choice {
   linked = Choice.from_code(router.query("puzzle") else "")
   linked else scores.first_unsolved_job() else shop_of_the_day()
+}
+
+fn opening_notice() -> Message? {
+  if Choice.from_code(try router.query("puzzle")) is not none { return none }
+  Message { text: "That link was damaged, so here's another puzzle.", tone: :bad }
 }
 
 pub fn shop_of_the_day() -> Choice {
@@ -149,5 +158,6 @@ fn leave_position() {
 // Ends whatever is still showing from the last move.
 pub fn clear_effects() {
   @refusal = none
+  @notice = none
   @playback = none
 }

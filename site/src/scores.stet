@@ -4,7 +4,7 @@ import storage
 import ./rules/catalog { Choice, job_count }
 import ./rules/game { Stars }
 
-// The keys are the puzzles' codes.
+// The keys are the puzzles' ids.
 data Scores { stars: Map<Text, Stars> = Map() }
 Scores is Json { is_saved = true }
 
@@ -21,11 +21,11 @@ fn read_scores(text: Str) -> Scores? {
 }
 
 // It's 0 for a puzzle that hasn't been solved.
-pub fn stars_for(choice: Choice) -> Int { @saved.value.stars.get(choice.code()) else 0 }
+pub fn stars_for(choice: Choice) -> Int { @saved.value.stars.get(choice.id()) else 0 }
 
 pub fn record(choice: Choice, stars: Stars) {
-  code = choice.code()
-  @saved.change(it => it.stars[code] = max(stars, it.stars.get(code) else stars))
+  id = choice.id()
+  @saved.change(it => it.stars[id] = max(stars, it.stars.get(id) else stars))
 }
 
 pub fn first_unsolved_job() -> Choice? {

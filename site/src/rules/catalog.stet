@@ -1,6 +1,10 @@
 // The puzzles that the page offers, and the code that names each one in a link.
 import time { Date }
+import ./built { BuiltShop }
+import ./codes
+import ./hose { opposite }
 import ./puzzle { Puzzle, Recipe, generate }
+import ./shop { Move }
 
 pub const job_count = 12
 pub const max_seed = 999_999
@@ -92,7 +96,7 @@ pub table ShopSize | label: Str | recipe: Recipe {
   large            | "Large"    | Recipe { tanks: 5, hoses: 2, par: 4 }
 }
 
-pub type Choice = job(JobNumber) | daily(Date) | random(ShopSize, Seed)
+pub type Choice = job(JobNumber) | daily(Date) | random(ShopSize, Seed) | built(BuiltShop)
 
 pub fn Choice.puzzle(self) -> Puzzle {
   match self {
@@ -100,6 +104,7 @@ pub fn Choice.puzzle(self) -> Puzzle {
     :daily(date) =>
       generate(ShopSize.medium.recipe, (Int(date.year) * 100 + date.month) * 100 + date.day)
     :random(size, seed) => generate(size.recipe, seed)
+    :built(shop) => shop.puzzle()
   }
 }
 
@@ -108,6 +113,7 @@ pub fn Choice.title(self) -> Text {
     :job(number) => "{number}. {jobs[number - 1].title}"
     :daily(date) => "Shop of the day, {date}"
     :random(size, seed) => "{size.label} shop no. {seed}"
+    :built(shop) => shop.name
   }
 }
 
@@ -126,6 +132,7 @@ pub fn Choice.code(self) -> Text {
     :job(number) => "job-{number}"
     :daily(date) => "day-{date}"
     :random(size, seed) => "{size.name}-{seed}"
+    :built(shop) => "shop-{codes.write_shop(shop)}"
   }
 }
 
@@ -134,9 +141,29 @@ pub fn Choice.from_code(code: Str) -> Choice? {
   match kind {
     "job" => :job(try JobNumber.of(try rest.to_int()))
     "day" => :daily(try Date.parse(rest))
+    "shop" => :built(try codes.read_shop(rest))
     else => :random(try ShopSize.from_name(kind), try Seed.of(try rest.to_int()))
   }
 }
 
-// So a link opens the puzzle that was shared, and no two puzzles share their stars.
+// So a link opens the puzzle that was shared.
 pub proof fn code_reads_back(choice: Choice) { claim Choice.from_code(choice.code()) == choice }
+
+// What a puzzle's stars and game are kept under. A built shop has many codes, but only one id.
+pub fn Choice.id(self) -> Text {
+  if self is :built(shop) { "shop-{codes.write_puzzle(shop)}" } else { @code() }
+}
+
+// A built shop's game is kept as if each hose began left to right, as it does in the id. This turns
+// the moves that were made into those that are kept, and back again.
+pub fn Choice.swap_turned_ends(self, take moves: List<Move>) -> List<Move> {
+  :built(shop) = self else return moves
+  hoses = shop.attempt.start.shop.hoses
+  for edit move in moves {
+    if hoses.get(move.end.hose) is some(hose) and hose != hose.left_to_right() {
+      move.end.side = opposite(move.end.side)
+    }
+  }
+
+  moves
+}

@@ -1,6 +1,12 @@
 import ./flow
+import ./samples { random_attempt }
 
 test "a code reads back as the choice that it names" (choice: Choice) {
+  expect Choice.from_code(choice.code()) == choice
+}
+
+test "so does a built shop's" (seed: u16) {
+  choice = Choice.built(BuiltShop.of("Any", random_attempt(seed)) else return)
   expect Choice.from_code(choice.code()) == choice
 }
 

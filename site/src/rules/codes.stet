@@ -35,9 +35,17 @@ fn read_name(hex: Str) -> Name? {
   Name.of(try bytes.utf8())
 }
 
-pub fn write_draft(draft: Draft) -> Text {
-  Plan { tanks, hoses } = draft.plan()
-  "{write_list(tanks.map(tank_number))}-{write_list(hoses.map(hose_number))}"
+// Names the puzzle alone: its start and its marks, with each hose hung from left to right.
+pub fn write_puzzle(built: BuiltShop) -> Text {
+  Plan { tanks, hoses } = built.attempt.start.plan()
+  start = write_plan(Plan { tanks, hoses: hoses.map(hose => hose.left_to_right()) })
+  "{start}-{write_list(built.attempt.shop.levels())}"
+}
+
+pub fn write_draft(draft: Draft) -> Text { write_plan(draft.plan()) }
+
+fn write_plan(plan: Plan) -> Text {
+  "{write_list(plan.tanks.map(tank_number))}-{write_list(plan.hoses.map(hose_number))}"
 }
 
 pub fn read_draft(code: Str) -> Draft? {

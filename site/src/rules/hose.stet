@@ -21,6 +21,11 @@ pub fn Hose.spot(self, side: Side) -> Spot {
   if side == :first { @first } else { @second }
 }
 
+// Nothing tells a hose's two ends apart, so to a player this is the same hose.
+pub fn Hose.left_to_right(self) -> Hose {
+  if @first.tank < @second.tank { self } else { Hose { ..self, first: @second, second: @first } }
+}
+
 // The intake is the end under the higher surface. Between level surfaces, both ends are intakes.
 pub fn Hose.has_uncovered_intake(self, tanks: [Tank]) -> Bool {
   claim result == not rulebook.is_intake_covered(self, tanks)

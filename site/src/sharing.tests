@@ -1,0 +1,73 @@
+// Built shops, as they open from their links.
+import test_tabs { css, open_tab }
+import ./player { open_puzzle }
+import ./rules/catalog { Choice }
+import ./rules/draft { Draft }
+import ./rules/helpers { dry, move_of }
+import ./rules/samples { finished, five_moves, job_draft, three_tanks }
+import ./rules/shop { Move, Shop }
+
+with test_tabs
+
+const odd_name = "Café #1 & <b>50%+</b> 🐟"
+const damaged = "That link was damaged, so here's another puzzle."
+
+fn code_of(name: Str, start: Draft, moves: [Move]) -> Text {
+  Choice.built(finished(name, start, moves)).code()
+}
+
+fn par_five() -> Text { code_of(odd_name, three_tanks(:tetras), five_moves) }
+
+test "a link gives the name, the shop and par with nothing saved, and its game is kept" {
+  set_time_limit(120s)
+  player = open_puzzle(par_five())
+  tab = player.tab
+  expect tab.texts(css("h2")) == [odd_name] and tab.texts(css(".par dd")) == ["5"]
+  expect player.cups() == ["4 → 8", "1 → 2", "9 → 4"] and tab.texts(css(".hose")) == ["A0 dry B0"]
+  expect tab.stored_keys(:local) == []
+  player.drag((1, 0), (2, 2))
+  player.reload()
+  expect player.standing() == "7, 1, 6, Moves 1"
+  tab.click("Share")
+  expect tab.copied()?.ends_with("/?puzzle={par_five()}") == true
+}
+
+test "any bad code opens what the bare address would, and says that the link was damaged" {
+  set_time_limit(120s)
+  tab = open_tab("/")
+  expect tab.texts(css("h2")) == ["1. Opening time"] and not tab.is_visible(damaged)
+
+  empty_b = par_five().replace("430101", "430100")
+  cut_off = "{par_five().cut_text("430101").0}430"
+  for code in [empty_b, cut_off, "nonsense", "job-13", "", "%E0%A4%"] {
+    tab.visit("/?puzzle={code}")
+    expect tab.address() == "/?puzzle=job-1" and tab.is_visible(damaged)
+  }
+
+  tab.store(:local, "scores", `{"stars":{"job-1":3}}`)
+  tab.visit("/?puzzle=nonsense")
+  expect tab.texts(css("h2")) == ["2. On the level"] and tab.is_visible(damaged)
+  for key in ["e", "escape"] { tab.press(key) }
+  expect not tab.is_visible(damaged)
+}
+
+test "the same start and marks share a game and stars, but not with the job that they copy" {
+  set_time_limit(120s)
+  slow = code_of("Slow", job_draft(1), [move_of(0, :first, 1, 3), move_of(0, :first, 1, 2)])
+  turned_hose = Draft.copy_of(Shop(job_draft(1).shop.tanks, [dry((0, 2), (1, 1))]))
+  turned = code_of("Turned", turned_hose, [move_of(0, :second, 1, 2)])
+
+  open_puzzle(slow).drag((1, 1), (1, 3))
+  expect open_puzzle("job-1").standing() == "2, 8, Moves 0"
+  player = open_puzzle(turned)
+  expect player.standing() == "4, 6, Moves 1" and player.tab.texts(css(".hose")) == ["A2 dry B3"]
+  player.drag((1, 3), (1, 2))
+  expect player.tab.stored(:local, "scores") == `{"stars":{"shop-402002.531208-211-6.4":2}}`
+
+  player.tab.visit("/?puzzle={slow}")
+  for key in ["e", "up", "enter"] { player.tab.press(key) }
+  expect player.tab.stored(:local, "scores") == `{"stars":{"shop-402002.531208-211-6.4":3}}`
+  player.settle()
+  player.tab.click("Another shop")
+  expect player.tab.address().starts_with("/?puzzle=medium-")
+}
