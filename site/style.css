@@ -14,7 +14,7 @@ main {
 }
 
 main > header { display: flex; align-items: center; gap: 8px; padding: 8px 20px }
-main > header hgroup { flex: 1; min-width: 0; gap: 0 }
+main > header hgroup { flex: 1; min-width: 1px; gap: 0 }
 main > header nav { display: flex; gap: 2px }
 main > header nav [aria-pressed]:not(:hover) { background: none; color: inherit }
 main > header h2 { margin: 0; color: #fff3d1; font-size: 1.4rem; line-height: 1.2 }
@@ -31,6 +31,9 @@ h1 {
 .score dt { color: #7fc9cf; font-size: 0.7rem; letter-spacing: 0.08em; text-transform: uppercase }
 .score dd { margin: 0; color: #fff3d1; font-size: 1.4rem; font-weight: 700; line-height: 1.15 }
 
+[role="tablist"] { flex: 1; gap: 0 }
+[role="tab"] { flex: auto; justify-content: center; min-width: 24px; padding-inline: 0 }
+
 dialog { width: 38rem; border: 1px solid #ffffff26; background: #0e2930 }
 h3 { color: #fff3d1 }
 
@@ -45,10 +48,19 @@ h3 { color: #fff3d1 }
   main > header nav button { padding-inline: 5px }
 }
 
+/* A touch screen has larger buttons, which only fit without their icons. */
+@media (max-width: 360px) and (pointer: coarse) {
+  main > header nav svg { display: none }
+}
+
 /* On a phone that's on its side, the header has just one short row. */
 @media (max-height: 480px) and (min-width: 568px) {
   main > header { flex-wrap: nowrap; gap: 8px; padding: 2px 12px }
   main > header h2, .score dd { font-size: 1rem }
   main > header nav { flex-basis: auto }
   h1 { display: none }
+
+  /* The Workshop's controls go beside the shelves. */
+  main.building { grid-template: auto 1fr / minmax(0, 1fr) 312px }
+  main.building > header { grid-column: 1 / -1 }
 }

@@ -5,7 +5,7 @@ import widgets/toasts
 import ./commands
 import ./counter { Counter }
 import ./help { Help }
-import ./picker { Picker, WinCard }
+import ./picker { Picker, WinCard, leave_workshop }
 import ./play
 import ./sound
 import ./stage { Stage }
@@ -25,10 +25,10 @@ action share() {
 }
 
 view Page() {
-  <main class="dark" on.keydown={commands.press(event)}>
+  <main class="dark" class.building={play.mode is :building} on.keydown={commands.press(event)}>
     <Header/>
     <Stage>
-      if play.is_won { <WinCard/> }
+      if play.is_won and play.mode is :playing { <WinCard/> }
     </Stage>
     <Counter/>
     if @panel == :picker { <Picker on.close={@panel = none}/> }
@@ -41,17 +41,28 @@ view Header() {
   <header>
     <hgroup>
       <h1>"Siphons in the Fish Shop"</h1>
-      <h2>{play.choice.title()}</h2>
+      <h2>
+        if play.mode is :playing { {play.choice.title()} } else { "Workshop" }
+      </h2>
     </hgroup>
     <dl class="score">
-      <div class="moves"><dt>"Moves"</dt><dd>{play.game.now.moves}</dd></div>
-      <div class="par"><dt>"Par"</dt><dd>{play.game.puzzle.par()}</dd></div>
+      if play.mode is :playing {
+        <div class="moves"><dt>"Moves"</dt><dd>{play.game.now.moves}</dd></div>
+        <div class="par"><dt>"Par"</dt><dd>{play.game.puzzle.par()}</dd></div>
+      }
     </dl>
     <nav>
       <button class="ghost" on.click={@panel = :picker}>
         <Icon name={icons.layout_grid}/>"Puzzles"
       </button>
-      <button class="ghost" on.click={share()}><Icon name={icons.link}/>"Share"</button>
+      match play.mode {
+        :playing => <button class="ghost" on.click={share()}>
+          <Icon name={icons.link}/>"Share"
+        </button>
+        :building => <button class="ghost" on.click={leave_workshop()}>
+          <Icon name={icons.arrow_left}/>"Leave"
+        </button>
+      }
       <button class="ghost" aria-pressed={sound.is_on} on.click={sound.toggle()}>
         <Icon name={if sound.is_on { icons.volume_2 } else { icons.volume_x }}/>"Sound"
       </button>

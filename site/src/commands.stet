@@ -1,5 +1,6 @@
 // What the keys and the toolbar's buttons do.
 import widgets/shortcuts
+import ./drafts
 import ./hand
 import ./play
 
@@ -41,11 +42,21 @@ pub fn press(key: KeyEvent) {
 
 pub fn is_available(command: Command) -> Bool {
   match command {
-    :next_end | :hint => not play.game.is_solved()
+    :next_end => not play.is_solved
     :left | :right | :raise | :lower | :let_go | :put_back => hand.grip is not none
-    :undo => play.game.can_undo()
-    :redo => play.game.can_redo()
-    :restart => play.game.now.moves > 0
+    :undo => match play.mode {
+      :playing => play.game.can_undo()
+      :building => drafts.can_undo()
+    }
+    :redo => match play.mode {
+      :playing => play.game.can_redo()
+      :building => drafts.can_redo()
+    }
+    :restart => match play.mode {
+      :playing => play.game.now.moves > 0
+      :building => false
+    }
+    :hint => play.mode is :playing and not play.is_solved
   }
 }
 

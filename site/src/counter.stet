@@ -1,6 +1,7 @@
 // The counter below the shelves, with the shopkeeper's message and the buttons.
 import icons { Icon }
 import ./commands { Command }
+import ./drafts
 import ./hand
 import ./play
 import ./rules/game { hint_depth }
@@ -8,12 +9,14 @@ import ./rules/hose { Spot }
 import ./rules/shop { End }
 import ./scene/tubing { HoseColor }
 import ./words { Message }
+import ./workshop { DraftTools, Workbench }
 
 live message = current_message()
 
 fn current_message() -> Message {
-  if hand.move is some(move) and hand.forecast is some(forecast) {
-    return words.foretell(play.shop, move, forecast)
+  if hand.move is some(move) {
+    if hand.forecast is some(forecast) { return words.foretell(play.shop, move, forecast) }
+    if play.mode is :building { return words.foretell_edit(drafts.draft(), move) }
   }
 
   if hand.grip is not none {
@@ -26,6 +29,13 @@ fn current_message() -> Message {
     return Message { text: "Refused! That would {words.harm(refusal, play.shop)}.", tone: :bad }
   }
 
+  match play.mode {
+    :playing => game_message()
+    :building => Message { text: "Set up each tank, and drag the hose ends to where they start." }
+  }
+}
+
+fn game_message() -> Message {
   if play.game.is_solved() {
     return Message { text: "Every tank is at its mark.", tone: :good }
   }
@@ -48,16 +58,25 @@ fn current_message() -> Message {
 }
 
 pub view Counter() {
-  <footer>
+  <footer class.building={play.mode is :building}>
     <p class="message tone-{@message.tone.name}" role="status"><span>{@message.text}</span></p>
-    <div class="hoses">
-      for index in 0..play.shown.hoses.size { <HoseButtons index={index}/> }
-    </div>
+    if play.mode is :building {
+      <Workbench/>
+    } else {
+      <div class="hoses">
+        for index in 0..play.shown.hoses.size { <HoseButtons index={index}/> }
+      </div>
+    }
     <div class="tools">
       <Tool command={:undo} icon={icons.undo_2}/>
       <Tool command={:redo} icon={icons.redo_2}/>
-      <Tool command={:restart} icon={icons.rotate_ccw}/>
-      <Tool command={:hint} icon={icons.lightbulb}/>
+      match play.mode {
+        :playing => {
+          <Tool command={:restart} icon={icons.rotate_ccw}/>
+          <Tool command={:hint} icon={icons.lightbulb}/>
+        }
+        :building => <DraftTools/>
+      }
     </div>
   </footer>
 }
@@ -72,7 +91,7 @@ view Tool(command: Command, icon: icons.Drawing) {
   </button>
 }
 
-view HoseButtons(index: Size) {
+pub view HoseButtons(index: Size) {
   hose = play.shown.hoses.get(index) else return
   color = HoseColor.all[index]
 
@@ -92,7 +111,7 @@ view EndButton(end: End, spot: Spot) {
     class="plain"
     aria-label="{HoseColor.all[end.hose].label} end in {words.spot_name(spot)}"
     aria-pressed={@is_held}
-    disabled={play.game.is_solved()}
+    disabled={play.is_solved}
     on.click={if @is_held { hand.put_back() } else { hand.pick_up(end) }}
   >
     "{words.tank_name(spot.tank)}{spot.notch}"

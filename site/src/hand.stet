@@ -2,7 +2,7 @@
 //
 // An end can be dragged, picked up with one tap and hung with a second, or moved by keys.
 import ./play
-import ./rules/flow
+import ./rules/flow { Forecast }
 import ./rules/hose { Spot, opposite }
 import ./rules/shop { End, Move }
 import ./scene/layout { Layout, Point }
@@ -27,10 +27,14 @@ pub live move: Move? = match @grip {
   else => none
 }
 
-pub live forecast = @move.map(aimed => flow.forecast(play.shop, aimed))
+pub live forecast: Forecast? = if @move is some(aimed) and play.mode is not :building {
+  flow.forecast(play.shop, aimed)
+} else {
+  none
+}
 
 pub fn pick_up(end: End) {
-  if play.game.is_solved() { return }
+  if play.is_solved { return }
   play.clear_effects()
   @grip = Grip { end, aim: :spot(play.shop.spot(end)) }
 }

@@ -11,12 +11,23 @@ fn start(choice: Choice) {
   play.start(choice)
 }
 
+pub fn open_workshop() {
+  hand.put_back()
+  play.build()
+}
+
+pub fn leave_workshop() {
+  hand.put_back()
+  play.return_to_game()
+}
+
 fn random_shop(size: ShopSize) -> Choice { :random(size, Random.below(max_seed + 1)) }
 
 pub view Picker(on.close) {
   var daily = play.shop_of_the_day()
 
   fn choose(choice: Choice) {
+    if play.mode is not :playing { leave_workshop() }
     if choice != play.choice { start(choice) }
     on.close()
   }
@@ -42,6 +53,18 @@ pub view Picker(on.close) {
         </button>
       }
     </div>
+    <h3>"My shops"</h3>
+    <button
+      class="plain tile"
+      aria-label="Workshop"
+      on.click={
+        open_workshop()
+        on.close()
+      }
+    >
+      "Workshop"
+      <small>"Build a shop, and send it to a friend"</small>
+    </button>
     <footer><button on.click={on.close()}>"Close"</button></footer>
   </dialog.Dialog>
 }

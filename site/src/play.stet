@@ -1,10 +1,13 @@
-// The puzzle that's being played.
+// The puzzle that's open, and what's on the shelves: its game, or the Workshop's draft.
 import locale
 import router
+import ./drafts
 import ./rules/catalog { Choice }
+import ./rules/draft { Draft, Edit }
 import ./rules/game { Game }
 import ./rules/playback { Playback }
 import ./rules/shop { Move, Refusal, Shop }
+import ./rules/tank { Tank }
 import ./scores
 import ./sound
 import ./unfinished
@@ -14,6 +17,11 @@ const milliseconds_per_beat = 300.0
 
 pub var choice = opening_choice()
 pub var game = unfinished.open(@choice)
+
+// The game waits as it is while the Workshop is open.
+pub type Mode = playing | building
+
+pub var mode = Mode.playing
 
 // Why the last move that was tried didn't happen.
 pub var refusal: Refusal? = none
@@ -29,14 +37,20 @@ pub var hint: Hint? = none
 // A move takes effect at once, and the picture then catches up.
 pub var playback: Playback? = none
 
-pub live shop = @game.now.shop
+pub live shop = match @mode {
+  :playing => @game.now.shop
+  :building => drafts.draft().shop
+}
+
+pub live marks: List<Tank>? = if @mode is :playing { @game.puzzle.marks } else { none }
 pub live shown = @playback?.before else @shop
+pub live is_solved = @mode is :playing and @game.is_solved()
 pub live is_won = @game.is_solved() and @playback is none
 
 // The move that the picture points out. The first job's is shown without being asked for.
 pub live suggested: Move? = match @hint {
   some(:move(move)) => move
-  _ if @choice == :job(1) and @game.now.moves == 0 => @game.hint()
+  _ if @mode is :playing and @choice == :job(1) and @game.now.moves == 0 => @game.hint()
   else => none
 }
 
@@ -55,9 +69,39 @@ pub fn shop_of_the_day() -> Choice {
 }
 
 pub fn start(next: Choice) {
-  leave_position()
+  return_to_game()
   @choice = next
   @game = unfinished.open(next)
+}
+
+pub fn return_to_game() {
+  leave_position()
+  @mode = :playing
+}
+
+pub fn build() {
+  leave_position()
+  drafts.open(@game.puzzle.start)
+  @mode = :building
+}
+
+pub fn copy_to_draft() {
+  clear_effects()
+  drafts.step_to(Draft.copy_of(@game.puzzle.start))
+}
+
+pub fn edit_draft(change: Edit) {
+  clear_effects()
+  next = drafts.draft().after(change) catch flaw {
+    return refuse("That would {words.flaw_harm(flaw)}.")
+  }
+
+  drafts.step_to(next)
+}
+
+fn refuse(reason: Str) {
+  @notice = Message { text: "Refused! {reason}", tone: :bad }
+  sound.refuse()
 }
 
 // The address always names the puzzle, so that it can be reloaded or sent to a friend.
@@ -79,6 +123,13 @@ pub fn ask_for_hint() {
 pub fn make(move: Move) {
   sound.wake()
   clear_effects()
+  match @mode {
+    :playing => make_in_game(move)
+    :building => edit_draft(:hang(move))
+  }
+}
+
+fn make_in_game(move: Move) {
   before = @shop
   is_counted = @game.play(move) catch reason {
     @refusal = reason
@@ -133,15 +184,25 @@ task cheer {
 pub fn undo() {
   sound.wake()
   leave_position()
-  @game.undo()
-  unfinished.keep(@choice, @game)
+  match @mode {
+    :playing => {
+      @game.undo()
+      unfinished.keep(@choice, @game)
+    }
+    :building => drafts.undo()
+  }
 }
 
 pub fn redo() {
   sound.wake()
   leave_position()
-  @game.redo()
-  unfinished.keep(@choice, @game)
+  match @mode {
+    :playing => {
+      @game.redo()
+      unfinished.keep(@choice, @game)
+    }
+    :building => drafts.redo()
+  }
 }
 
 pub fn restart() {

@@ -2,6 +2,7 @@
 import test_tabs { BrowserTab, TestColor, becomes_true, css, open_blank_tab, wait }
 import ./rules/catalog { Choice }
 import ./rules/hose { Spot }
+import ./rules/shop { Shop }
 import ./rules/tank { Notches }
 import ./scene/layout { Layout, Point }
 
@@ -29,12 +30,24 @@ pub fn Player.pick_job(edit self, number: Int) {
   self = player_of(@tab, "job-{number}")
 }
 
+pub fn Player.open_workshop(self) {
+  @tab.click("Puzzles")
+  @tab.click("Workshop")
+}
+
+// Finds the tanks again, after the shop or the room for it has changed.
+pub fn Player.look_at(edit self, shop: Shop) { self = player_for(@tab, shop) }
+
 fn player_of(tab: BrowserTab, code: Str) -> Player {
+  choice = Choice.from_code(code) else panic("no such puzzle")
+  player_for(tab, choice.puzzle().start)
+}
+
+fn player_for(tab: BrowserTab, shop: Shop) -> Player {
   tab.set_frame_rate(10)
   wait(300ms)
   box = tab.bounding_box(css("canvas"))
-  choice = Choice.from_code(code) else panic("no such puzzle")
-  Player { tab, layout: Layout(choice.puzzle().start, box.width.round(), box.height.round()) }
+  Player { tab, layout: Layout(shop, box.width.round(), box.height.round()) }
 }
 
 pub fn Player.mouth(self, hose: Int, place: Place) -> Point {
@@ -76,6 +89,7 @@ pub fn Player.slide(self, place: Place, finger: Int = 1) {
 }
 
 pub fn Player.cups(self) -> List<Text> { @tab.texts(css(".cups")) }
+pub fn Player.hoses(self) -> List<Text> { @tab.texts(css(".hose")) }
 pub fn Player.message(self) -> Text { @tab.texts(css(".message"))[0] }
 pub fn Player.moves(self) -> Text { @tab.texts(css(".moves dd"))[0] }
 

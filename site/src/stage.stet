@@ -6,9 +6,10 @@ import ./rules/shop { End }
 import ./scene/layout { Layout, Point }
 import ./scene/picture { Picture }
 import ./words
+import ./workshop
 
 var size = (960.0, 540.0)
-live layout = Layout(play.game.puzzle.start, @size.0, @size.1)
+live layout = Layout(play.shop, @size.0, @size.1)
 
 pub view Stage(children: view()) {
   var is_over_end = false
@@ -17,7 +18,7 @@ pub view Stage(children: view()) {
     <canvas
       role="img"
       aria-label="Shelves of aquariums, joined by hoses"
-      class.can-grab={@is_over_end and not play.game.is_solved()}
+      class.can-grab={@is_over_end and not play.is_solved}
       class.holding={hand.grip is not none}
       on.pointerdown={hand.pointer_down(event, @layout)}
       on.pointermove={
@@ -38,12 +39,13 @@ pub view Stage(children: view()) {
 view TankLabel(index: Int) {
   tank = play.shown.tanks.get(index) else return
   rect = @layout.tanks[index]
-  marked = play.game.puzzle.marks[index].cups
+  marked = play.marks.map(marks => marks[index].cups)
   per_notch = tank.width.cups_per_notch
 
   <li
     class="tank"
     class.met={tank.cups == marked}
+    class.chosen={play.mode is :building and workshop.part == :tank(index)}
     style.left="{rect.middle()}px"
     style.top="{rect.bottom() + 20.0}px"
   >
@@ -51,12 +53,16 @@ view TankLabel(index: Int) {
     <small role="img" aria-label="{per_notch.with_noun("cup", "cups")} to a notch">
       {"●".repeat(per_notch)}
     </small>
-    <span class="cups" role="img" aria-label="has {tank.cups}, needs {marked}">
-      "{tank.cups} "
-      <em>
-        if tank.cups == marked { "✓" } else { "→ {marked}" }
-      </em>
-    </span>
+    if marked is some(needed) {
+      <span class="cups" role="img" aria-label="has {tank.cups}, needs {needed}">
+        "{tank.cups} "
+        <em>
+          if tank.cups == needed { "✓" } else { "→ {needed}" }
+        </em>
+      </span>
+    } else {
+      <span class="cups" role="img" aria-label="has {tank.cups}">{tank.cups}</span>
+    }
   </li>
 }
 
@@ -84,7 +90,7 @@ fn picture_at(seconds: F64, mouths: Map<End, Point>) -> Picture {
     held: hand.grip?.end,
     suggested: play.suggested,
     forecast: if play.refusal is some(refusal) { :refused(refusal) } else { hand.forecast },
-    marks: play.game.puzzle.marks,
+    marks: play.marks,
     mouths,
     seconds,
   }

@@ -2,6 +2,7 @@
 import test_tabs { BrowserTab, TestColor, css, wait }
 import ./player { Player, open_puzzle }
 import ./rules/catalog { Choice, job_count }
+import ./rules/samples { job_draft }
 
 with test_tabs
 
@@ -154,4 +155,15 @@ test "an end is drawn where it was hung, and goes back after a refusal" {
   player.drag((1, 1), (1, 3))
   player.drag((1, 3), (1, 0))
   expect player.color_in(1, 3.0, 0.56) == orange and player.color_in(1, 1.0, 0.56) != orange
+}
+
+test "a draft is drawn as it's edited, with no marks" {
+  set_time_limit(120s)
+  var player = open_puzzle("job-1")
+  player.open_workshop()
+  player.tab.click("Add a tank")
+  player.tab.type("Cups", "5")
+  player.look_at(job_draft(1).after(:add_tank).shop)
+  expect stands_at(player, 1, 4.0) and stands_at(player, 2, 2.5)
+  expect mark_color(player, 0, 2.0).0 < 100 and mark_color(player, 1, 2.0).0 < 100
 }

@@ -1,4 +1,5 @@
 // What the page calls things, and what it says about them.
+import ./rules/draft { Draft, Flaw }
 import ./rules/flow { Forecast }
 import ./rules/hose { Spot }
 import ./rules/shop { Move, Refusal, Shop }
@@ -17,6 +18,20 @@ pub fn harm(refusal: Refusal, shop: Shop) -> Text {
     :overflows(tank) => "make tank {tank_name(tank)} overflow"
     :same_tank => "put both ends of a hose in one tank"
     :no_such_spot => "leave the hose outside the tanks"
+  }
+}
+
+// The same for an edit of the draft.
+pub fn flaw_harm(flaw: Flaw) -> Text {
+  match flaw {
+    :tank_count => "break the limit of 2 to 5 tanks"
+    :hose_count => "break the limit of 1 to 3 hoses"
+    :strands(tank, resident) => "strand the {resident.name} in tank {tank_name(tank)}"
+    :spills(tank) => "spill the water in tank {tank_name(tank)}"
+    :same_tank => "put both ends of a hose in one tank"
+    :missing_tank(hose) => "leave an end of the {HoseColor.all[hose].name} hose with no tank"
+    :over_rim(hose, tank) =>
+      "leave the {HoseColor.all[hose].name} end at or above the rim of tank {tank_name(tank)}"
   }
 }
 
@@ -41,6 +56,15 @@ pub fn foretell(shop: Shop, move: Move, forecast: Forecast) -> Message {
       Message { text: "{place}: {level_changes(shop, next)}, and this hose {fate}." }
     }
   }
+}
+
+pub fn foretell_edit(draft: Draft, move: Move) -> Message {
+  place = "In {spot_name(move.to)}"
+  _ = draft.after(:hang(move)) catch flaw {
+    return Message { text: "{place}: this would {flaw_harm(flaw)}.", tone: :bad }
+  }
+
+  Message { text: "{place}: this end starts here, and no water runs." }
 }
 
 fn level_changes(shop: Shop, next: Shop) -> Text {

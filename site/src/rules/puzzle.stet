@@ -43,7 +43,10 @@ pub proof fn par_is_never_beaten(puzzle: Puzzle, moves: [Move]) {
 // Knowing one solution spares the search its last round, which is by far the longest.
 pub fn Puzzle.solved_by(start: Shop, marks: [Tank], moves: [Move]) -> Puzzle {
   proved require solves(state_of(start), marks, moves)
-  proved require every hose in start.hoses { not hose.is_filled and is_below_rims(hose, start.tanks) }
+  proved require every hose in start.hoses {
+    not hose.is_filled and is_below_rims(hose, start.tanks)
+  }
+
   claim result.start == start and result.marks == marks and result.solution.size <= moves.size
 
   shorter = solver.shortest(start, marks, moves.size - 1)

@@ -23,7 +23,7 @@ pub data Picture {
   held: End?,
   suggested: Move?,
   forecast: Forecast?,
-  marks: List<Tank>,
+  marks: List<Tank>?,
   mouths: Map<End, Point>,
   seconds: F64,
 }
@@ -43,7 +43,7 @@ fn Picture.draw_tank(self, pen: Pen, index: Size) {
   aquarium = @aquarium(index)
   aquarium.draw_inside(pen)
   fish.draw(pen, aquarium)
-  if solver.meets_marks(@shop, @marks) and aquarium.cups > 0.0 {
+  if @marks is some(marks) and solver.meets_marks(@shop, marks) and aquarium.cups > 0.0 {
     splash.draw_bubbles(pen, aquarium, Point {
       x: aquarium.rect.middle(),
       y: aquarium.rect.bottom(),
@@ -57,7 +57,7 @@ fn Picture.draw_tank(self, pen: Pen, index: Size) {
     else => {}
   }
 
-  aquarium.draw_mark(pen, @marks[index].cups)
+  if @marks is some(marks) { aquarium.draw_mark(pen, marks[index].cups) }
 }
 
 // Rings the held end, and dots each spot where it could hang.

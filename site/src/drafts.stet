@@ -1,0 +1,60 @@
+// The Workshop's one draft, which is kept in the browser.
+//
+// It's only read as the Workshop opens, so one tab never disturbs another's building.
+import json { Json }
+import extra/undo { History }
+import ./rules/codes
+import ./rules/draft { Draft }
+import ./rules/shop { Shop }
+
+data KeptDraft { code: Text }
+KeptDraft is Json { is_saved = true }
+
+const draft_key = "draft"
+
+var current: Draft? = none
+var history = History<Draft>.new()
+
+// What the browser held when this tab last read or saved the draft.
+var last_seen: Text? = none
+
+pub fn draft() -> Draft { @current else panic("the Workshop hasn't been opened") }
+
+// Unless what's kept has changed, the tab goes on with its own draft, which may not have been
+// saved.
+pub fn open(open_puzzle: Shop) {
+  text = Storage.get(:local, draft_key)
+  if @current is not none and text == @last_seen { return }
+  @last_seen = text
+  @history.clear()
+  if read(text else "") is some(kept) { @current = kept } else { keep(Draft.copy_of(open_puzzle)) }
+}
+
+fn read(text: Str) -> Draft? {
+  codes.read_draft((try json.try_decode<KeptDraft>(text)).code)
+}
+
+fn keep(next: Draft) {
+  @current = next
+  _ = Storage.set(:local, draft_key, json.encode(KeptDraft { code: codes.write_draft(next) }))
+  @last_seen = Storage.get(:local, draft_key)
+}
+
+pub fn step_to(next: Draft) {
+  if next == draft() { return }
+  @history.record(draft())
+  keep(next)
+}
+
+pub fn can_undo() -> Bool { @history.can_undo() }
+pub fn can_redo() -> Bool { @history.can_redo() }
+
+pub fn undo() {
+  var next = draft()
+  if @history.undo(edit next) { keep(next) }
+}
+
+pub fn redo() {
+  var next = draft()
+  if @history.redo(edit next) { keep(next) }
+}

@@ -1,0 +1,153 @@
+// The controls that edit the draft. Its hose ends are moved by hand, as they are in a game.
+import icons { Icon }
+import widgets/tabs
+import ./counter { HoseButtons }
+import ./drafts
+import ./hand
+import ./play
+import ./rules/draft { Edit, TankPlan }
+import ./rules/tank { Resident, Width }
+import ./scene/tubing { HoseColor }
+import ./words { tank_name }
+
+// This fills the largest tank.
+const most_cups = 15
+
+pub type Part = tank(Size) | hoses
+
+var chosen = Part.tank(0)
+
+// If the chosen tank has gone, the last one takes its place.
+pub live part: Part = match @chosen {
+  :tank(index) => :tank(min(index, play.shop.tanks.size - 1))
+  :hoses => :hoses
+}
+
+fn change(asked: Edit) {
+  hand.put_back()
+  play.edit_draft(asked)
+}
+
+fn add_tank() {
+  change(:add_tank)
+  @chosen = :tank(play.shop.tanks.size - 1)
+}
+
+fn add_hose() {
+  change(:add_hose)
+  @chosen = :hoses
+}
+
+pub view Workbench() {
+  parts = List.filled_by(play.shop.tanks.size, index => Part.tank(index)) + [Part.hoses]
+
+  <div class="parts">
+    <tabs.Tabs
+      id="parts"
+      aria-label="Parts"
+      items={parts}
+      selected={@part}
+      on.select={@chosen = value}
+    >
+      view label(item) {
+        match item {
+          :tank(index) => "{tank_name(index)}"
+          :hoses => "Hoses"
+        }
+      }
+    </tabs.Tabs>
+    <button class="ghost" aria-label="Add a tank" on.click={add_tank()}>"+ Tank"</button>
+    <button class="ghost" aria-label="Add a hose" on.click={add_hose()}>"+ Hose"</button>
+  </div>
+  <tabs.Panel id="parts" class="part">
+    match @part {
+      :tank(index) => <TankFields index={index}/>
+      :hoses => for index in 0..play.shop.hoses.size { <HoseFields index={index}/> }
+    }
+  </tabs.Panel>
+}
+
+view TankFields(index: Size) {
+  plan = drafts.draft().plan()
+  tank = plan.tanks.get(index) else return
+
+  <label>
+    "Shelf"
+    <select
+      value={tank.shelf}
+      on.change={change(:change_tank(index, TankPlan { ..tank, shelf: value }))}
+    >
+      for notches in 0..=6 { <option value={notches}>{notches}</option> }
+    </select>
+  </label>
+  <label>
+    "Height"
+    <select
+      value={tank.height}
+      on.change={change(:change_tank(index, TankPlan { ..tank, height: value }))}
+    >
+      for notches in 3..=5 { <option value={notches}>{notches}</option> }
+    </select>
+  </label>
+  <label>
+    "Per notch"
+    <select
+      value={tank.width}
+      on.change={change(:change_tank(index, TankPlan { ..tank, width: value }))}
+    >
+      for width in Width.all {
+        <option value={width.name}>{width.cups_per_notch}</option>
+      }
+    </select>
+  </label>
+  <label>
+    "Cups"
+    <select
+      value={tank.cups}
+      on.change={change(:change_tank(index, TankPlan { ..tank, cups: value }))}
+    >
+      for cups in 0..=most_cups { <option value={cups}>{cups}</option> }
+    </select>
+  </label>
+  <label>
+    "Resident"
+    <select
+      value={tank.resident}
+      on.change={change(:change_tank(index, TankPlan { ..tank, resident: value }))}
+    >
+      for resident in Resident.all { <option value={resident.name}>{resident.name}</option> }
+    </select>
+  </label>
+  <button
+    class="ghost icon"
+    aria-label="Remove tank {tank_name(index)}"
+    on.click={change(:remove_tank(index))}
+  >
+    <Icon name={icons.trash_2}/>
+  </button>
+}
+
+view HoseFields(index: Size) {
+  <div class="hose-fields">
+    <HoseButtons index={index}/>
+    <button
+      class="ghost"
+      aria-label="Remove the {HoseColor.all[index].name} hose"
+      on.click={change(:remove_hose(index))}
+    >
+      "Remove"
+    </button>
+  </div>
+}
+
+pub view DraftTools() {
+  <button
+    class="ghost"
+    on.click={
+      hand.put_back()
+      play.copy_to_draft()
+    }
+  >
+    "Copy the open puzzle"
+  </button>
+}
