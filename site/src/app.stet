@@ -5,14 +5,21 @@ import widgets/toasts
 import ./commands
 import ./counter { Counter }
 import ./help { Help }
-import ./picker { Picker, WinCard, leave_workshop }
+import ./picker { Picker, WinCard, leave_workshop, open_workshop }
 import ./play
+import ./rules/trial { move_limit }
 import ./sound
 import ./stage { Stage }
 
 type Panel = picker | help
 
 var panel: Panel? = none
+
+live title: Text = match play.mode {
+  :playing => play.choice.title()
+  :building => "Workshop"
+  :trying(_) => "Trying the draft"
+}
 
 action share() {
   skip if running
@@ -41,14 +48,15 @@ view Header() {
   <header>
     <hgroup>
       <h1>"Siphons in the Fish Shop"</h1>
-      <h2>
-        if play.mode is :playing { {play.choice.title()} } else { "Workshop" }
-      </h2>
+      <h2>{@title}</h2>
     </hgroup>
     <dl class="score">
       if play.mode is :playing {
         <div class="moves"><dt>"Moves"</dt><dd>{play.game.now.moves}</dd></div>
         <div class="par"><dt>"Par"</dt><dd>{play.game.puzzle.par()}</dd></div>
+      } else if play.mode is :trying(trial) {
+        <div class="moves"><dt>"Moves"</dt><dd>{trial.now.moves.size}</dd></div>
+        <div class="limit"><dt>"Max"</dt><dd>{move_limit(trial.now.start)}</dd></div>
       }
     </dl>
     <nav>
@@ -61,6 +69,9 @@ view Header() {
         </button>
         :building => <button class="ghost" on.click={leave_workshop()}>
           <Icon name={icons.arrow_left}/>"Leave"
+        </button>
+        :trying(_) => <button class="ghost" on.click={open_workshop()}>
+          <Icon name={icons.arrow_left}/>"Edit"
         </button>
       }
       <button class="ghost" aria-pressed={sound.is_on} on.click={sound.toggle()}>

@@ -47,14 +47,17 @@ pub fn is_available(command: Command) -> Bool {
     :undo => match play.mode {
       :playing => play.game.can_undo()
       :building => drafts.can_undo()
+      :trying(trial) => trial.can_undo()
     }
     :redo => match play.mode {
       :playing => play.game.can_redo()
       :building => drafts.can_redo()
+      :trying(trial) => trial.can_redo()
     }
     :restart => match play.mode {
       :playing => play.game.now.moves > 0
       :building => false
+      :trying(trial) => not trial.now.moves.is_empty()
     }
     :hint => play.mode is :playing and not play.is_solved
   }

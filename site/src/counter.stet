@@ -17,6 +17,9 @@ fn current_message() -> Message {
   if hand.move is some(move) {
     if hand.forecast is some(forecast) { return words.foretell(play.shop, move, forecast) }
     if play.mode is :building { return words.foretell_edit(drafts.draft(), move) }
+    if play.mode is :trying(trial) {
+      return Message { text: words.no_moves_left(trial), tone: :bad }
+    }
   }
 
   if hand.grip is not none {
@@ -32,6 +35,7 @@ fn current_message() -> Message {
   match play.mode {
     :playing => game_message()
     :building => Message { text: "Set up each tank, and drag the hose ends to where they start." }
+    :trying(trial) => Message { text: words.trial_tip(trial) }
   }
 }
 
@@ -76,6 +80,7 @@ pub view Counter() {
           <Tool command={:hint} icon={icons.lightbulb}/>
         }
         :building => <DraftTools/>
+        :trying(_) => <Tool command={:restart} icon={icons.rotate_ccw}/>
       }
     </div>
   </footer>

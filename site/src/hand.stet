@@ -27,10 +27,15 @@ pub live move: Move? = match @grip {
   else => none
 }
 
-pub live forecast: Forecast? = if @move is some(aimed) and play.mode is not :building {
-  flow.forecast(play.shop, aimed)
-} else {
-  none
+pub live forecast = if @move is some(aimed) { forecast_of(aimed) } else { none }
+
+// There's none in a draft, where no water runs, or for a move that a trial has no room for.
+fn forecast_of(aimed: Move) -> Forecast? {
+  match play.mode {
+    :building => none
+    :trying(trial) if trial.outcome_of(aimed) == :out_of_moves => none
+    else => flow.forecast(play.shop, aimed)
+  }
 }
 
 pub fn pick_up(end: End) {

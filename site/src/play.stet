@@ -1,4 +1,4 @@
-// The puzzle that's open, and what's on the shelves: its game, or the Workshop's draft.
+// The puzzle that's open, and what's on the shelves: its game, or the Workshop's draft or trial.
 import locale
 import router
 import ./drafts
@@ -8,6 +8,7 @@ import ./rules/game { Game }
 import ./rules/playback { Playback }
 import ./rules/shop { Move, Refusal, Shop }
 import ./rules/tank { Tank }
+import ./rules/trial { Trial }
 import ./scores
 import ./sound
 import ./unfinished
@@ -19,7 +20,7 @@ pub var choice = opening_choice()
 pub var game = unfinished.open(@choice)
 
 // The game waits as it is while the Workshop is open.
-pub type Mode = playing | building
+pub type Mode = playing | building | trying(Trial)
 
 pub var mode = Mode.playing
 
@@ -40,6 +41,7 @@ pub var playback: Playback? = none
 pub live shop = match @mode {
   :playing => @game.now.shop
   :building => drafts.draft().shop
+  :trying(trial) => trial.now.shop
 }
 
 pub live marks: List<Tank>? = if @mode is :playing { @game.puzzle.marks } else { none }
@@ -81,7 +83,7 @@ pub fn return_to_game() {
 
 pub fn build() {
   leave_position()
-  drafts.open(@game.puzzle.start)
+  if @mode is :playing { drafts.open(@game.puzzle.start) }
   @mode = :building
 }
 
@@ -97,6 +99,11 @@ pub fn edit_draft(change: Edit) {
   }
 
   drafts.step_to(next)
+}
+
+pub fn try_draft() {
+  clear_effects()
+  @mode = :trying(Trial(drafts.draft()))
 }
 
 fn refuse(reason: Str) {
@@ -126,6 +133,7 @@ pub fn make(move: Move) {
   match @mode {
     :playing => make_in_game(move)
     :building => edit_draft(:hang(move))
+    :trying(trial) => make_in_trial(trial, move)
   }
 }
 
@@ -142,6 +150,21 @@ fn make_in_game(move: Move) {
   @playback = Playback.of(before, move)
   unfinished.keep(@choice, @game)
   if @game.is_solved() { scores.record(@choice, @game.stars()) }
+}
+
+fn make_in_trial(take trial: Trial, move: Move) {
+  match trial.play(move) {
+    :counted => {
+      @playback = Playback.of(@shop, move)
+      @mode = :trying(trial)
+    }
+    :unchanged => {}
+    :refused(reason) => {
+      @refusal = reason
+      sound.refuse()
+    }
+    :out_of_moves => refuse(words.no_moves_left(trial))
+  }
 }
 
 task run_water {
@@ -184,31 +207,39 @@ task cheer {
 pub fn undo() {
   sound.wake()
   leave_position()
-  match @mode {
+  match edit @mode {
     :playing => {
       @game.undo()
       unfinished.keep(@choice, @game)
     }
     :building => drafts.undo()
+    :trying(trial) => trial.undo()
   }
 }
 
 pub fn redo() {
   sound.wake()
   leave_position()
-  match @mode {
+  match edit @mode {
     :playing => {
       @game.redo()
       unfinished.keep(@choice, @game)
     }
     :building => drafts.redo()
+    :trying(trial) => trial.redo()
   }
 }
 
 pub fn restart() {
   leave_position()
-  @game.restart()
-  unfinished.keep(@choice, @game)
+  match edit @mode {
+    :playing => {
+      @game.restart()
+      unfinished.keep(@choice, @game)
+    }
+    :building => {}
+    :trying(trial) => trial.restart()
+  }
 }
 
 fn leave_position() {

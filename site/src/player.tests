@@ -1,6 +1,7 @@
 // Plays the page as a person would, by pointing at places on its canvas.
 import test_tabs { BrowserTab, TestColor, becomes_true, css, open_blank_tab, wait }
 import ./rules/catalog { Choice }
+import ./rules/draft { Draft }
 import ./rules/hose { Spot }
 import ./rules/shop { Shop }
 import ./rules/tank { Notches }
@@ -33,6 +34,12 @@ pub fn Player.pick_job(edit self, number: Int) {
 pub fn Player.open_workshop(self) {
   @tab.click("Puzzles")
   @tab.click("Workshop")
+}
+
+// Starts a trial of the draft, which has to be this shop.
+pub fn Player.try_it(edit self, draft: Draft) {
+  @tab.click("Try it")
+  @look_at(draft.shop)
 }
 
 // Finds the tanks again, after the shop or the room for it has changed.

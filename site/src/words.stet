@@ -3,6 +3,7 @@ import ./rules/draft { Draft, Flaw }
 import ./rules/flow { Forecast }
 import ./rules/hose { Spot }
 import ./rules/shop { Move, Refusal, Shop }
+import ./rules/trial { Trial, move_limit }
 import ./scene/tubing { HoseColor }
 
 pub type Tone = plain | good | bad
@@ -65,6 +66,15 @@ pub fn foretell_edit(draft: Draft, move: Move) -> Message {
   }
 
   Message { text: "{place}: this end starts here, and no water runs." }
+}
+
+pub fn trial_tip(trial: Trial) -> Text {
+  limit = move_limit(trial.now.start)
+  "Make up to {limit} moves. Finish puts the marks where the water settles."
+}
+
+pub fn no_moves_left(trial: Trial) -> Text {
+  "This trial allows only {move_limit(trial.now.start)} moves. Finish, or undo one."
 }
 
 fn level_changes(shop: Shop, next: Shop) -> Text {

@@ -140,14 +140,17 @@ view HoseFields(index: Size) {
   </div>
 }
 
+fn copy_open_puzzle() {
+  hand.put_back()
+  play.copy_to_draft()
+}
+
+fn try_it() {
+  hand.put_back()
+  play.try_draft()
+}
+
 pub view DraftTools() {
-  <button
-    class="ghost"
-    on.click={
-      hand.put_back()
-      play.copy_to_draft()
-    }
-  >
-    "Copy the open puzzle"
-  </button>
+  <button class="ghost" on.click={copy_open_puzzle()}>"Copy the open puzzle"</button>
+  <button class="primary" on.click={try_it()}>"Try it"</button>
 }
