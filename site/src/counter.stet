@@ -2,6 +2,7 @@
 import icons { Icon }
 import ./commands { Command }
 import ./drafts
+import ./finishing { FinishButton }
 import ./hand
 import ./play
 import ./rules/game { hint_depth }
@@ -80,7 +81,10 @@ pub view Counter() {
           <Tool command={:hint} icon={icons.lightbulb}/>
         }
         :building => <DraftTools/>
-        :trying(_) => <Tool command={:restart} icon={icons.rotate_ccw}/>
+        :trying(trial) => {
+          <Tool command={:restart} icon={icons.rotate_ccw}/>
+          <FinishButton attempt={trial.now}/>
+        }
       }
     </div>
   </footer>

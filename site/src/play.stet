@@ -2,6 +2,7 @@
 import locale
 import router
 import ./drafts
+import ./rules/built { BuiltShop }
 import ./rules/catalog { Choice }
 import ./rules/draft { Draft, Edit }
 import ./rules/game { Game }
@@ -106,7 +107,12 @@ pub fn try_draft() {
   @mode = :trying(Trial(drafts.draft()))
 }
 
-fn refuse(reason: Str) {
+pub fn finish(built: BuiltShop) {
+  start(:built(built))
+  @notice = words.finished(built.attempt.moves.size, @game.puzzle.par())
+}
+
+pub fn refuse(reason: Str) {
   @notice = Message { text: "Refused! {reason}", tone: :bad }
   sound.refuse()
 }

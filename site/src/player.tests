@@ -42,6 +42,12 @@ pub fn Player.try_it(edit self, draft: Draft) {
   @look_at(draft.shop)
 }
 
+pub fn Player.finish_as(self, name: Str) {
+  @tab.click("Finish")
+  @tab.type("Name", name)
+  @tab.click("Open the shop")
+}
+
 // Finds the tanks again, after the shop or the room for it has changed.
 pub fn Player.look_at(edit self, shop: Shop) { self = player_for(@tab, shop) }
 
@@ -98,6 +104,8 @@ pub fn Player.slide(self, place: Place, finger: Int = 1) {
 pub fn Player.cups(self) -> List<Text> { @tab.texts(css(".cups")) }
 pub fn Player.hoses(self) -> List<Text> { @tab.texts(css(".hose")) }
 pub fn Player.message(self) -> Text { @tab.texts(css(".message"))[0] }
+pub fn Player.title(self) -> Text { @tab.texts(css("h2"))[0] }
+pub fn Player.par(self) -> Text { @tab.texts(css(".par dd"))[0] }
 pub fn Player.moves(self) -> Text { @tab.texts(css(".moves dd"))[0] }
 
 // Each tank's cups and the count, as in "2, 8, 8, Moves 1".

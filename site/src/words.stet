@@ -77,6 +77,16 @@ pub fn no_moves_left(trial: Trial) -> Text {
   "This trial allows only {move_limit(trial.now.start)} moves. Finish, or undo one."
 }
 
+pub fn finished(moves: Int, par: Int) -> Message {
+  news: Text = if par < moves {
+    "You took {moves} moves, but it can be done in {par}."
+  } else {
+    "Your shop is open."
+  }
+
+  Message { text: "{news} Share copies its link.", tone: :good }
+}
+
 fn level_changes(shop: Shop, next: Shop) -> Text {
   var changes = List<Text>()
   for index, tank in next.tanks {
