@@ -21,6 +21,10 @@ h3, p, footer { margin: 0 }
 .tile[aria-current] { border-color: #ffd84d }
 .tile small { color: #9cc7ca }
 
+.mine { display: grid; gap: 8px; margin: 0; padding: 0; outline: none }
+.mine li { display: grid; grid-template-columns: minmax(0, 1fr) auto; align-items: center; gap: 4px }
+.mine .tile { overflow-wrap: anywhere }
+
 .stars { display: flex; gap: 2px }
 .earned, .unearned { width: 1em; height: 1em }
 .earned { color: #ffd84d; fill: currentColor }

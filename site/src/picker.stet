@@ -2,6 +2,7 @@
 import icons { Icon }
 import widgets/dialog
 import ./hand
+import ./my_shops
 import ./play
 import ./rules/catalog { Choice, ShopSize, job_count, max_seed }
 import ./scores
@@ -28,7 +29,7 @@ pub view Picker(on.close) {
 
   fn choose(choice: Choice) {
     if play.mode is not :playing { leave_workshop() }
-    if choice != play.choice { start(choice) }
+    if choice.id() == play.choice.id() { play.rename_as(choice) } else { start(choice) }
     on.close()
   }
 
@@ -65,14 +66,35 @@ pub view Picker(on.close) {
       "Workshop"
       <small>"Build a shop, and send it to a friend"</small>
     </button>
+    <MyShops on.choose={choose(value)}/>
     <footer><button on.click={on.close()}>"Close"</button></footer>
   </dialog.Dialog>
+}
+
+view MyShops(on.choose: Choice) {
+  var shops = my_shops.list()
+
+  fn remove(shop: Choice) {
+    my_shops.remove(shop)
+    @shops = my_shops.list()
+  }
+
+  <ul class="mine" aria-label="My shops" tabindex="-1">
+    for shop in @shops key shop.id() {
+      <li>
+        <Tile choice={shop} on.click={on.choose(shop)}/>
+        <button class="ghost icon" aria-label="Remove {shop.title()}" on.click={remove(shop)}>
+          <Icon name={icons.trash_2}/>
+        </button>
+      </li>
+    }
+  </ul>
 }
 
 view Tile(choice: Choice, on.click) {
   <button
     class="plain tile"
-    aria-current={if choice == play.choice { "true" }}
+    aria-current={if choice.id() == play.choice.id() { "true" }}
     on.click={on.click()}
   >
     {choice.title()}

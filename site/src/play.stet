@@ -2,6 +2,7 @@
 import locale
 import router
 import ./drafts
+import ./my_shops
 import ./rules/built { BuiltShop }
 import ./rules/catalog { Choice }
 import ./rules/draft { Draft, Edit }
@@ -77,6 +78,13 @@ pub fn start(next: Choice) {
   @game = unfinished.open(next)
 }
 
+// Picking the puzzle that's open leaves it as it is, though a built shop takes the picked name.
+pub fn rename_as(picked: Choice) {
+  if @choice is :built(open) and picked is :built(named) {
+    @choice = :built(open.renamed(named.name))
+  }
+}
+
 pub fn return_to_game() {
   leave_position()
   @mode = :playing
@@ -109,7 +117,8 @@ pub fn try_draft() {
 
 pub fn finish(built: BuiltShop) {
   start(:built(built))
-  @notice = words.finished(built.attempt.moves.size, @game.puzzle.par())
+  is_saved = my_shops.add(@choice)
+  @notice = words.finished(built.attempt.moves.size, @game.puzzle.par(), is_saved)
 }
 
 pub fn refuse(reason: Str) {

@@ -48,6 +48,23 @@ pub fn Player.finish_as(self, name: Str) {
   @tab.click("Open the shop")
 }
 
+// Each name under My shops and its stars, as in "Quick 3".
+pub fn Player.my_shops(self) -> List<Text> {
+  @tab.click("Puzzles")
+  names = @tab.texts(css(".mine .tile"))
+  shops = List.filled_by(
+    names.size,
+    i => "{names[i]} {@tab.count(css(".mine li:nth-child({i + 1}) .earned"))}",
+  )
+  @tab.click("Close")
+  shops
+}
+
+pub fn Player.pick_my_shop(self, name: Str) {
+  @tab.click("Puzzles")
+  @tab.click(css(".mine .tile", text: name))
+}
+
 // Finds the tanks again, after the shop or the room for it has changed.
 pub fn Player.look_at(edit self, shop: Shop) { self = player_for(@tab, shop) }
 

@@ -24,7 +24,7 @@ test "a link gives the name, the shop and par with nothing saved, and its game i
   tab = player.tab
   expect tab.texts(css("h2")) == [odd_name] and tab.texts(css(".par dd")) == ["5"]
   expect player.cups() == ["4 → 8", "1 → 2", "9 → 4"] and tab.texts(css(".hose")) == ["A0 dry B0"]
-  expect tab.stored_keys(:local) == []
+  expect tab.stored_keys(:local) == [] and player.my_shops() == []
   player.drag((1, 0), (2, 2))
   player.reload()
   expect player.standing() == "7, 1, 6, Moves 1"

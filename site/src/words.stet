@@ -77,14 +77,18 @@ pub fn no_moves_left(trial: Trial) -> Text {
   "This trial allows only {move_limit(trial.now.start)} moves. Finish, or undo one."
 }
 
-pub fn finished(moves: Int, par: Int) -> Message {
+pub fn finished(moves: Int, par: Int, is_saved: Bool) -> Message {
   news: Text = if par < moves {
     "You took {moves} moves, but it can be done in {par}."
   } else {
     "Your shop is open."
   }
 
-  Message { text: "{news} Share copies its link.", tone: :good }
+  if is_saved {
+    return Message { text: "{news} Share copies its link.", tone: :good }
+  }
+
+  Message { text: "{news} This browser won't save it, so keep the link.", tone: :bad }
 }
 
 fn level_changes(shop: Shop, next: Shop) -> Text {

@@ -22,6 +22,8 @@ pub fn BuiltShop.of(name: Name, attempt: Attempt) -> BuiltShop? {
   if attempt.has_moved_water() { BuiltShop { name, attempt } } else { none }
 }
 
+pub fn BuiltShop.renamed(self, name: Name) -> BuiltShop { BuiltShop { ..self, name } }
+
 pub fn BuiltShop.puzzle(self) -> Puzzle {
   claim result.start == @attempt.start.shop and result.marks == @attempt.shop.tanks
   claim result.start.tanks != result.marks and 1 <= result.par() <= @attempt.moves.size
