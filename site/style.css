@@ -19,6 +19,15 @@ main > header nav { display: flex; gap: 2px }
 main > header nav [aria-pressed]:not(:hover) { background: none; color: inherit }
 main > header h2 { margin: 0; color: #fff3d1; font-size: 1.4rem; line-height: 1.2 }
 
+/* However wide a name's letters are, it can't push the shelves out of the window. */
+h2 {
+  display: -webkit-box;
+  -webkit-box-orient: vertical;
+  -webkit-line-clamp: 2;
+  overflow: hidden;
+  overflow-wrap: anywhere;
+}
+
 h1 {
   margin: 0;
   color: #7fc9cf;
@@ -46,11 +55,13 @@ h3 { color: #fff3d1 }
 
 @media (max-width: 640px), (max-height: 480px) {
   main > header nav button { padding-inline: 5px }
+  main > header h2.long-name { font-size: 0.75rem; line-height: 1.1; -webkit-line-clamp: 3 }
 }
 
-/* A touch screen has larger buttons, which only fit without their icons. */
-@media (max-width: 360px) and (pointer: coarse) {
-  main > header nav svg { display: none }
+/* A touch screen gets larger controls, for which the smallest windows have no room. */
+@media (pointer: coarse) and ((max-width: 380px) or (max-height: 560px)) {
+  main :is(nav, .tools, .parts, [role="tablist"]) > button { font-size: 0.875rem }
+  main :is(nav, .tools, .parts, [role="tablist"]) > button, main select { height: 34px; min-height: 0 }
 }
 
 /* On a phone that's on its side, the header has just one short row. */

@@ -21,6 +21,8 @@ live title: Text = match play.mode {
   :trying(_) => "Trying the draft"
 }
 
+live is_long_name = play.mode is :playing and play.choice is :built(_) and @title.char_count() > 14
+
 action share() {
   skip if running
 
@@ -48,7 +50,7 @@ view Header() {
   <header>
     <hgroup>
       <h1>"Siphons in the Fish Shop"</h1>
-      <h2>{@title}</h2>
+      <h2 class.long-name={@is_long_name}>{@title}</h2>
     </hgroup>
     <dl class="score">
       if play.mode is :playing {

@@ -7,8 +7,6 @@ footer {
   padding: 8px 20px 10px;
 }
 
-footer.building { justify-content: center }
-
 /* The message keeps its height, so that the shelves don't move under a drag when it changes. */
 .message {
   display: grid;
@@ -71,22 +69,25 @@ footer.building { justify-content: center }
 
 @media (max-width: 420px) {
   .message { height: 3.85em }
-  footer.building { gap: 2px; padding-block: 2px }
-  .building .message { height: 2.6em }
-  .building .tool-icon { display: none }
-  .building .hose small { width: 28px }
 }
 
 @media (max-height: 480px) and (min-width: 568px) {
   footer { gap: 0 16px; padding-block: 2px }
-  footer.building { align-content: space-evenly; padding-inline: 4px }
-  .building .message { height: 3.85em; font-size: 0.92rem }
-  .building .tool-icon { display: none }
-  .building .hose button { width: 34px; height: 34px }
-  .building .hose small { width: 28px }
 }
 
 /* Without their icons, the tools fit beside three hoses. */
 @media (max-height: 480px) and (max-width: 640px) {
   .tool-icon { display: none }
+}
+
+/* The Workshop has more controls, so it packs them closer. */
+footer.building { justify-content: center }
+
+@media (max-width: 900px), (max-height: 480px) {
+  footer.building { align-content: space-evenly; gap: 4px; padding: 2px 4px }
+  .building .message { height: 2.6em; font-size: 0.92rem }
+  .building .tools button { padding-inline: 7px }
+  .building .tool-icon { display: none }
+  .building .hose button { width: 34px; height: 34px }
+  .building .hose small { width: 28px }
 }

@@ -17,7 +17,7 @@ pub view FinishButton(attempt: Attempt) {
     }
   }
 
-  <button class="primary" on.click={ask_for_name()}>"Finish"</button>
+  <button class="primary finish" on.click={ask_for_name()}>"Finish"</button>
   if @is_naming {
     <NameDialog attempt={attempt} on.close={@is_naming = false}/>
   }

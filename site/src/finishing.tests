@@ -1,5 +1,5 @@
-import test_tabs { css }
-import ./player { open_puzzle }
+import test_tabs { BrowserTab, css }
+import ./player { Place, Player, open_puzzle }
 import ./rules/samples { job_draft }
 
 with test_tabs
@@ -62,4 +62,95 @@ test "a name that's too long is refused, and neither a held Enter nor Cancel end
   player.finish_as("  {"🐟".repeat(30)} ")
   expect player.title() == "🐟".repeat(30)
   expect player.message() == "Your shop is open. Share copies its link."
+}
+
+const no_fifth_move = "Refused! This trial allows only 4 moves. Finish, or undo one."
+
+fn type_hazy_reef(tab: BrowserTab) {
+  for key in ["shift+h", "a", "z", "y", "space", "r", "e", "e", "f"] { tab.press(key) }
+}
+
+fn expect_hazy_reef(player: Player) {
+  expect player.title() == "Hazy reef" and player.par() == "4"
+  expect player.cups() == ["4 → 6", "3 → 7", "11 → 6", "10 → 8", "6 → 7"]
+}
+
+fn move_by_taps(player: Player, hose: Int, from: Place, to: Place) {
+  for place in [from, to] {
+    at = player.mouth(hose, place)
+    player.tab.finger_down(css("canvas"), at.x, at.y)
+    player.tab.finger_up()
+  }
+}
+
+test "the largest shop is built by touch alone, in the smallest window" {
+  set_time_limit(240s)
+  var player = open_puzzle("job-12", width: 320, height: 480)
+  tab = player.tab
+  for button in ["Puzzles", "Workshop", "Copy the open puzzle", "Add a tank"] { tab.tap(button) }
+  expect player.message() == "Refused! That would break the limit of 2 to 5 tanks."
+  tab.tap("Add a hose")
+  expect player.message() == "Refused! That would break the limit of 1 to 3 hoses."
+
+  tab.tap("Try it")
+  player.look_at(job_draft(12).shop)
+  move_by_taps(player, 0, (2, 0), (1, 3))
+  move_by_taps(player, 0, (1, 3), (2, 1))
+  move_by_taps(player, 0, (2, 1), (4, 2))
+  move_by_taps(player, 2, (2, 3), (0, 1))
+  move_by_taps(player, 1, (0, 2), (0, 3))
+  expect player.message() == no_fifth_move
+
+  tab.tap("Finish")
+  type_hazy_reef(tab)
+  tab.tap("Open the shop")
+  expect_hazy_reef(player)
+}
+
+fn tab_to(tab: BrowserTab, control: Str) {
+  for _ in 0..30 {
+    if tab.is_focused(control) { return }
+    tab.press("tab")
+  }
+
+  panic("Tab doesn't reach {control}")
+}
+
+fn press_button(tab: BrowserTab, button: Str) {
+  tab_to(tab, button)
+  tab.press("enter")
+}
+
+test "the largest shop is built by keyboard alone, in the smallest window" {
+  set_time_limit(240s)
+  player = open_puzzle("job-12", width: 320, height: 480)
+  tab = player.tab
+  for button in ["Puzzles", "Workshop"] { press_button(tab, button) }
+  tab_to(tab, "A")
+  tab.press("right")
+  tab_to(tab, "Cups")
+  tab.press("down")
+  expect player.cups() == ["4", "4", "11", "10", "6"]
+  for button in ["Copy the open puzzle", "Add a tank", "Add a hose", "Try it"] {
+    press_button(tab, button)
+  }
+
+  moves = [
+    "e e left up up up enter",
+    "e e right down down enter",
+    "e e right up enter",
+    "e e e e e left left down down enter",
+    "e e e up enter",
+  ]
+  for move in moves {
+    for key in move.words() { tab.press(key) }
+  }
+
+  expect player.message() == no_fifth_move
+  press_button(tab, "Finish")
+  type_hazy_reef(tab)
+  tab.press("enter")
+  expect_hazy_reef(player)
+  tab.press("h")
+  expect player.message().starts_with("Hint: move")
 }

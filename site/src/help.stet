@@ -37,6 +37,21 @@ pub view Help(on.close) {
     <p>
       "Par is the fewest moves that will do. It earns three stars, and up to two more moves earns two."
     </p>
+    <h3>"The Workshop"</h3>
+    <ul>
+      <li>
+        <b>"Build a shop of your own "</b>
+        "from Puzzles. Choose a tank's letter to set its shelf, height, cups per notch, water and resident. Move hose ends as you would in a game, though no water runs yet."
+      </li>
+      <li>
+        <b>"Try it "</b>
+        "plays your draft, for up to five moves with one hose, or four with more. Edit goes back, and forgets those moves."
+      </li>
+      <li>
+        <b>"Finish "</b>
+        "puts the marks where the water settles, and works out par. The shop is then listed under My shops, and Share copies its link."
+      </li>
+    </ul>
     <details>
       <summary>"Keys"</summary>
       <shortcuts.Sheet commands={Command.all.map(command => command.shortcut())}/>

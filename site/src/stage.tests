@@ -1,5 +1,5 @@
 // Reads the picture back from the canvas.
-import test_tabs { BrowserTab, TestColor, css, wait }
+import test_tabs { BrowserTab, TestColor, css, open_blank_tab, wait }
 import ./player { Player, open_puzzle }
 import ./rules/catalog { Choice, job_count }
 import ./rules/samples { job_draft }
@@ -104,6 +104,42 @@ test "the whole page fits each small window, with the most hoses or the longest 
       expect box.x >= 0.0 and box.x + box.width <= F64(width)
     }
   }
+}
+
+// The small windows in which the page scrolls, or a control or the message is cut off.
+fn too_small_windows(tab: BrowserTab) -> List<(Int, Int)> {
+  small_windows.filter(((width, height)) => {
+    tab.resize(width, height)
+    boxes = tab.bounding_boxes(css("button, select"))
+    tab.overflows_horizontally(css("html"))
+      or tab.bounding_box(css("main")).height != F64(height)
+      or boxes.any(box => box.x < 0.0 or box.x + box.width > F64(width) or box.width < 24.0)
+      or not message_fits(tab)
+  })
+}
+
+test "the Workshop, a trial and a long name fit each small window, with a mouse or a touch screen" {
+  set_time_limit(240s)
+  tab = open_blank_tab()
+  if each(false, true) { tab.add_touch_screen() }
+  tab.visit("/?puzzle=job-10")
+  tab.set_frame_rate(1)
+  for button in ["Puzzles", "Workshop", "E"] { tab.click(button) }
+  tab.type("Cups", "9")
+  tab.type("Height", "3")
+  expect tab.has_text(css(".message"), "at or above the rim") and too_small_windows(tab) == []
+  for button in ["Undo", "Hoses"] { tab.click(button) }
+  expect too_small_windows(tab) == []
+
+  tab.click("Try it")
+  for key in ["e", "e", "up", "up", "up", "up", "enter"] { tab.press(key) }
+  wait(5s)
+  expect too_small_windows(tab) == []
+  tab.click("Finish")
+  tab.type("Name", "🐟".repeat(30))
+  tab.set_storage_full(true)
+  tab.press("enter")
+  expect tab.has_text(css(".message"), "keep the link") and too_small_windows(tab) == []
 }
 
 fn message_fits(tab: BrowserTab) -> Bool {

@@ -20,6 +20,7 @@ select { min-width: 0; font-size: 1rem }
 
 @media (max-width: 420px), (max-height: 480px) {
   .parts > button { font-size: 0.85rem }
+  .draft-tool { padding-inline: 7px }
   .part { gap: 3px }
   .part > button { width: 28px; min-width: 0 }
   select { padding-inline: 1px 0; background-image: none; appearance: auto }

@@ -151,6 +151,6 @@ fn try_it() {
 }
 
 pub view DraftTools() {
-  <button class="ghost" on.click={copy_open_puzzle()}>"Copy the open puzzle"</button>
-  <button class="primary" on.click={try_it()}>"Try it"</button>
+  <button class="ghost draft-tool" on.click={copy_open_puzzle()}>"Copy the open puzzle"</button>
+  <button class="primary draft-tool" on.click={try_it()}>"Try it"</button>
 }

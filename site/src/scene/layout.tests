@@ -1,5 +1,7 @@
+import random
 import ../rules/catalog { Choice }
 import ../rules/helpers { dry, tank_on }
+import ../rules/samples { random_draft }
 import ../rules/solver
 
 fn two_tanks() -> Shop {
@@ -31,6 +33,20 @@ test "every notch of every job can be pointed at, with any hose, even on a small
   shop = Choice.job(each(1..=12)).puzzle().start
   for (width, height) in [(320.0, 360.0), (568.0, 200.0), (740.0, 240.0), (1200.0, 600.0)] {
     layout = Layout(shop, width, height)
+    for move in solver.possible_moves(shop) {
+      expect layout.spot_at(shop, layout.mouth(move.end.hose, move.to)) == move.to
+      expect layout.end_at(shop, layout.mouth(move.end.hose, shop.spot(move.end))) == move.end
+    }
+  }
+}
+
+test "so can every notch of any draft, even beside the Workshop's controls" (seed: u16) {
+  set_time_limit(120s)
+  var rng = random.new(seed)
+  shop = random_draft(edit rng).shop
+  for (width, height) in [(256.0, 280.0), (320.0, 200.0), (568.0, 200.0), (390.0, 600.0)] {
+    layout = Layout(shop, width, height)
+    expect layout.tanks.all(rect => rect.left > 0.0 and rect.right() < width and rect.top > 0.0)
     for move in solver.possible_moves(shop) {
       expect layout.spot_at(shop, layout.mouth(move.end.hose, move.to)) == move.to
       expect layout.end_at(shop, layout.mouth(move.end.hose, shop.spot(move.end))) == move.end

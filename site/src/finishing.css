@@ -1,0 +1,3 @@
+@media (max-width: 900px) {
+  .finish { padding-inline: 7px }
+}
