@@ -39,6 +39,13 @@ fn add_hose() {
 }
 
 pub view Workbench() {
+  // A tab that had the focus would take the arrow keys from a held end.
+  task free_the_arrows {
+    run while hand.grip is not none
+
+    Window.focus_match("footer:has([role=tab]:focus) [role=tabpanel]", 0)
+  }
+
   parts = List.filled_by(play.shop.tanks.size, index => Part.tank(index)) + [Part.hoses]
 
   <div class="parts">

@@ -116,6 +116,15 @@ test "an end is placed by dragging or by keys, and no water runs" {
   expect player.hoses() == ["B0 dry A2"]
 }
 
+test "the arrows carry a held end, though one of the tabs had the focus" {
+  set_time_limit(120s)
+  player = open_puzzle("job-3")
+  player.open_workshop()
+  player.tab.click("Hoses")
+  for key in ["e", "left", "enter"] { player.tab.press(key) }
+  expect player.hoses() == ["B3 dry A2"]
+}
+
 test "a trial has forecasts, refusals, undo, redo and restart, but no marks or hints" {
   set_time_limit(120s)
   var player = open_puzzle("job-1")
