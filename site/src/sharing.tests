@@ -71,3 +71,13 @@ test "the same start and marks share a game and stars, but not with the job that
   player.tab.click("Another shop")
   expect player.tab.address().starts_with("/?puzzle=medium-")
 }
+
+// Of some hundreds of the largest shops, these two need the longest search for par.
+test "the slowest shops open with their par" {
+  set_time_limit(240s)
+  (code, par) = each(
+    ("shop-57-502000.512004.542015.512000.522005-20.1331.2243-2101.1041.33.1011-9.6.0.6.3", "4"),
+    ("shop-57-502004.542012.512003.552012.542011-24-41.112.100.131.2-11.8.11.3.9", "5"),
+  )
+  expect open_tab("/?puzzle={code}").texts(css("h2, .par dd")) == ["W", par]
+}
