@@ -19,6 +19,9 @@ pub type BuiltShop { pub readonly name: Name, pub readonly attempt: Attempt }
 
 // Returns none if every tank has its starting cups.
 pub fn BuiltShop.of(name: Name, attempt: Attempt) -> BuiltShop? {
+  claim (result is none) == (attempt.shop.levels() == attempt.start.shop.levels())
+  claim if result is some(built) { built.name == name and built.attempt == attempt }
+
   if attempt.has_moved_water() { BuiltShop { name, attempt } } else { none }
 }
 

@@ -40,8 +40,29 @@ pub type Draft { pub readonly shop: Shop }
 const new_tank = TankPlan { shelf: 0, height: 4, width: :medium, resident: :snail, cups: 0 }
 const new_hose = Hose { first: Spot { tank: 0, notch: 0 }, second: Spot { tank: 1, notch: 0 } }
 
+// README.md's limits on a draft, apart from those that a plan's types keep.
+pub spec fn Plan.is_sound(self) -> Bool {
+  2 <= @tanks.size <= 5
+    and 1 <= @hoses.size <= 3
+    and (every tank in @tanks {
+      per_notch = tank.width.cups_per_notch
+      tank.resident.depth_needed * per_notch <= tank.cups <= tank.height * per_notch
+    })
+    and (every hose in @hoses {
+      hose.first.tank != hose.second.tank and @has_spot(hose.first) and @has_spot(hose.second)
+    })
+}
+
+spec fn Plan.has_spot(self, spot: Spot) -> Bool {
+  spot.tank < @tanks.size and spot.notch < @tanks[spot.tank].height
+}
+
 pub fn Draft.new(plan: Plan) -> Draft {
   require plan.hoses.all(hose => not hose.is_filled)
+
+  // Nothing is adjusted to make it fit.
+  claim succeeds == plan.is_sound()
+  claim if succeeds { result.plan() == plan }
 
   if not (2 <= plan.tanks.size <= 5) { fail Flaw.tank_count }
   if not (1 <= plan.hoses.size <= 3) { fail Flaw.hose_count }

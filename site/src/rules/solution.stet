@@ -24,6 +24,15 @@ pub spec fn is_playable(start: State, marks: [Tank], moves: [Move]) -> Bool {
   }
 }
 
+// The same for a trial, which has no marks.
+pub spec fn each_one_counts(start: State, moves: [Move]) -> Bool {
+  every made in 0..moves.size {
+    after_all(start, moves[..made]) is some(state)
+      and after_move(state, moves[made]) returns next
+      and next != state
+  }
+}
+
 // Whether there's any way at all to meet the marks in this many moves, or fewer.
 pub spec fn can_solve(state: State, marks: [Tank], moves: Int) -> Bool {
   decreases max(0, moves + 1)

@@ -2,9 +2,9 @@
 import extra/undo
 import ./draft { Draft }
 import ./flow
-import ./rulebook { state_of }
+import ./rulebook { after_move, state_of }
 import ./shop { Move, Refusal, Shop }
-import ./solution { after_all }
+import ./solution { after_all, each_one_counts }
 
 // Finding par means trying every shorter way, and more moves would keep someone waiting.
 pub fn move_limit(start: Draft) -> Int {
@@ -20,6 +20,7 @@ pub type Attempt {
   pub readonly shop: Shop,
 }
   claim after_all(state_of(@start.shop), @moves) == state_of(@shop)
+  claim each_one_counts(state_of(@start.shop), @moves)
   claim @moves.size <= 4 or (@moves.size == 5 and @start.shop.hoses.size == 1)
 
 pub fn Attempt.new(take start: Draft) -> Attempt {
@@ -27,6 +28,17 @@ pub fn Attempt.new(take start: Draft) -> Attempt {
 }
 
 pub fn Attempt.play(edit self, move: Move) -> Outcome {
+  spec was = old self
+  spec ruled = after_move(state_of(was.shop), move)
+  spec has_room = was.moves.size < if was.start.shop.hoses.size == 1 { 5 } else { 4 }
+  claim if ruled fails refusal { result == :refused(refusal) }
+  claim (result == :counted) == (ruled returns next and next != state_of(was.shop) and has_room)
+  claim if result == :counted {
+    @start == was.start and @moves == was.moves + [move]
+  } else {
+    identical(self, was)
+  }
+
   shop = flow.after(@shop, move) catch refusal { return :refused(refusal) }
   if shop == @shop { return :unchanged }
   if @moves.size == move_limit(@start) { return :out_of_moves }
