@@ -147,7 +147,11 @@ pub fn Choice.from_code(code: Str) -> Choice? {
 }
 
 // So a link opens the puzzle that was shared.
-pub proof fn code_reads_back(choice: Choice) { claim Choice.from_code(choice.code()) == choice }
+pub proof fn code_reads_back(choice: Choice) {
+  claim Choice.from_code(choice.code()) == choice
+
+  if choice is :built(shop) { codes.shop_reads_back(shop) }
+}
 
 // What a puzzle's stars and game are kept under. A built shop has many codes, but only one id.
 pub fn Choice.id(self) -> Text {

@@ -12,6 +12,8 @@ import ./shop { End, Move }
 import ./tank { Cups, Resident, Width }
 import ./trial { Attempt }
 
+part proofs/codes
+
 pub fn write_shop(built: BuiltShop) -> Text {
   attempt = built.attempt
   moves = write_list(attempt.moves.map(move_number))
@@ -21,13 +23,12 @@ pub fn write_shop(built: BuiltShop) -> Text {
 
 pub fn read_shop(code: Str) -> BuiltShop? {
   [name, tanks, hoses, moves, marks] = code.split('-').list() else return none
-  var attempt = Attempt(try read_start(tanks, hoses))
-  for number in try read_list(moves) {
-    if attempt.play(try move_from(number)) != :counted { return none }
-  }
+  BuiltShop.of(try read_name(name), try read_attempt(tanks, hoses, moves, marks))
+}
 
-  if write_list(attempt.shop.levels()) != marks { return none }
-  BuiltShop.of(try read_name(name), attempt)
+fn read_attempt(tanks: Str, hoses: Str, moves: Str, marks: Str) -> Attempt? {
+  attempt = try Attempt.of(try read_start(tanks, hoses), try read_list(moves, move_from))
+  if write_list(attempt.shop.levels()) == marks { attempt } else { none }
 }
 
 fn read_name(hex: Str) -> Name? {
@@ -54,18 +55,28 @@ pub fn read_draft(code: Str) -> Draft? {
 }
 
 fn read_start(tanks: Str, hoses: Str) -> Draft? {
-  var plan = Plan { tanks: [], hoses: [] }
-  for number in try read_list(tanks) { plan.tanks.push(try tank_from(number)) }
-  for number in try read_list(hoses) { plan.hoses.push(hose_from(number)) }
+  plan = Plan { tanks: try read_list(tanks, tank_from), hoses: try read_list(hoses, hose_from) }
   Draft(plan) catch _ { return none }
 }
 
-fn write_list(numbers: [Int]) -> Text { numbers.map(number => "{number}").join(".") }
+fn write_list(numbers: [Int]) -> Text {
+  claim if not numbers.is_empty() { spells(result, numbers) }
+  claim if every number in numbers { number >= 0 } { not result.has('-') }
 
-fn read_list(text: Str) -> List<Size>? {
-  var numbers = List<Size>()
-  for part in text.split('.') { numbers.push(try Size.of(try part.to_int())) }
-  numbers
+  numbers.map(number => "{number}").join(".")
+}
+
+fn read_list<T: Copy + Equal + Owned>(text: Str, item_from: fn(Size) -> T?) -> List<T>? {
+  spec parts = text.parts('.')
+  claim match result {
+    some(items) => items.size == parts.size
+      and every i in 0..parts.size { item_in(parts[i], item_from) == items[i] }
+    none => any i in 0..parts.size { item_in(parts[i], item_from) is none }
+  }
+
+  var items = List<T>()
+  for part in text.split('.') { items.push(try item_from(try Size.of(try part.to_int()))) }
+  items
 }
 
 // A tank has a digit each for its height, shelf, width and resident, and then two for its cups.
@@ -90,7 +101,7 @@ fn spot_from(number: Size) -> Spot { Spot { tank: number / 10, notch: number % 1
 
 fn hose_number(hose: Hose) -> Int { spot_number(hose.first) * 100 + spot_number(hose.second) }
 
-fn hose_from(number: Size) -> Hose {
+fn hose_from(number: Size) -> Hose? {
   Hose { first: spot_from(number / 100), second: spot_from(number % 100) }
 }
 

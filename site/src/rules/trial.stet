@@ -3,7 +3,7 @@ import extra/undo
 import ./draft { Draft }
 import ./flow
 import ./rulebook { after_move, state_of }
-import ./shop { Move, Refusal, Shop }
+import ./shop { Move, Refusal, Shop, has_only_sunk }
 import ./solution { after_all, each_one_counts }
 
 // Finding par means trying every shorter way, and more moves would keep someone waiting.
@@ -21,6 +21,8 @@ pub type Attempt {
 }
   claim after_all(state_of(@start.shop), @moves) == state_of(@shop)
   claim each_one_counts(state_of(@start.shop), @moves)
+  claim has_only_sunk(@start.shop, @shop) and @shop.hoses.size == @start.shop.hoses.size
+  claim every move in @moves { move.end.hose < 3 and move.to.tank < 5 and move.to.notch < 5 }
   claim @moves.size <= 4 or (@moves.size == 5 and @start.shop.hoses.size == 1)
 
 pub fn Attempt.new(take start: Draft) -> Attempt {
@@ -45,6 +47,23 @@ pub fn Attempt.play(edit self, move: Move) -> Outcome {
   @moves.push(move)
   @shop = shop
   :counted
+}
+
+// Returns none unless a trial would count every move.
+pub fn Attempt.of(start: Draft, moves: [Move]) -> Attempt? {
+  claim match result {
+    some(attempt) => attempt.start == start and attempt.moves == moves
+    none => moves.size > move_limit(start) or not each_one_counts(state_of(start.shop), moves)
+  }
+
+  var attempt = Attempt(start)
+  for made, move in moves {
+    invariant attempt.start == start and attempt.moves == moves[..made]
+
+    if attempt.play(move) != :counted { return none }
+  }
+
+  attempt
 }
 
 pub fn Attempt.has_moved_water(self) -> Bool { @shop.levels() != @start.shop.levels() }

@@ -1,0 +1,93 @@
+part of codes
+
+// The text has just these numbers, with dots between.
+spec fn spells(text: [u8], numbers: [Int]) -> Bool {
+  text.parts('.').size == numbers.size
+    and every i in 0..numbers.size { parsed_int(text.parts('.')[i]) == numbers[i] }
+}
+
+proof fn tank_reads_back(tank: TankPlan) {
+  claim 0 <= tank_number(tank) < 1_000_000 and tank_from(tank_number(tank)) == tank
+}
+
+proof fn hose_reads_back(hose: Hose) {
+  require not hose.is_filled and has_two_digits(hose.first) and has_two_digits(hose.second)
+  claim 0 <= hose_number(hose) < 10_000 and hose_from(hose_number(hose)) == hose
+}
+
+proof fn move_reads_back(move: Move) {
+  require move.end.hose < 10 and has_two_digits(move.to)
+  claim 0 <= move_number(move) < 10_000 and move_from(move_number(move)) == move
+}
+
+spec fn has_two_digits(spot: Spot) -> Bool { spot.tank < 10 and spot.notch < 10 }
+
+spec fn item_in<T>(part: [u8], item_from: fn(Size) -> T?) -> T? {
+  item_from(try Size.of(try parsed_int(part)))
+}
+
+proof fn start_reads_back(draft: Draft, tanks: Str, hoses: Str) {
+  require spells(tanks, draft.plan().tanks.map(tank_number))
+  require spells(hoses, draft.plan().hoses.map(hose_number))
+  claim read_start(tanks, hoses) == draft
+
+  spec plan = draft.plan()
+  prove every i in 0..plan.tanks.size {
+    item_in(tanks.parts('.')[i], tank_from) == plan.tanks[i]
+  } by {
+    tank_reads_back(plan.tanks[i])
+  }
+
+  prove every i in 0..plan.hoses.size {
+    item_in(hoses.parts('.')[i], hose_from) == plan.hoses[i]
+  } by {
+    hose_reads_back(plan.hoses[i])
+  }
+
+  prove read_list(tanks, tank_from) == plan.tanks
+  prove read_list(hoses, hose_from) == plan.hoses
+  prove plan.is_sound()
+}
+
+proof fn moves_read_back(attempt: Attempt, text: Str) {
+  require spells(text, attempt.moves.map(move_number))
+  claim read_list(text, move_from) == attempt.moves
+
+  prove every i in 0..attempt.moves.size {
+    item_in(text.parts('.')[i], move_from) == attempt.moves[i]
+  } by {
+    move_reads_back(attempt.moves[i])
+  }
+}
+
+pub proof fn draft_reads_back(draft: Draft) {
+  claim read_draft(write_draft(draft)) == draft
+
+  start_reads_back(
+    draft,
+    write_list(draft.plan().tanks.map(tank_number)),
+    write_list(draft.plan().hoses.map(hose_number)),
+  )
+}
+
+pub proof fn shop_reads_back(built: BuiltShop) {
+  claim read_shop(write_shop(built)) == built
+
+  spec attempt = built.attempt
+  spec name = codec.hex(built.name)
+  spec tanks = write_list(attempt.start.plan().tanks.map(tank_number))
+  spec hoses = write_list(attempt.start.plan().hoses.map(hose_number))
+  spec moves = write_list(attempt.moves.map(move_number))
+  spec marks = write_list(attempt.shop.levels())
+  codec.hex_digits_match_bytes(built.name)
+  prove read_name(name) == built.name
+  prove not name.has('-')
+  prove not tanks.has('-') and not hoses.has('-') and not moves.has('-') and not marks.has('-')
+  prove write_shop(built).parts('-')
+    == [name.bytes, tanks.bytes, hoses.bytes, moves.bytes, marks.bytes]
+  start_reads_back(attempt.start, tanks, hoses)
+  moves_read_back(attempt, moves)
+  prove Attempt.of(attempt.start, attempt.moves) == attempt
+  prove read_attempt(tanks, hoses, moves, marks) == attempt
+  prove BuiltShop.of(built.name, attempt) == built
+}
