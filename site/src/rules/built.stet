@@ -1,5 +1,6 @@
 // A shop that someone has finished in the Workshop.
 import unicode
+import ./hose { Hose }
 import ./puzzle { Puzzle }
 import ./trial { Attempt }
 
@@ -32,4 +33,15 @@ pub fn BuiltShop.puzzle(self) -> Puzzle {
   claim result.start.tanks != result.marks and 1 <= result.par() <= @attempt.moves.size
 
   Puzzle.solved_by(@attempt.start.shop, @attempt.shop.tanks, @attempt.moves)
+}
+
+// They have the same start and marks, whichever way round each hose was hung.
+pub spec fn BuiltShop.is_same_puzzle(self, other: BuiltShop) -> Bool {
+  (ours, theirs) = (@attempt.start.shop, other.attempt.start.shop)
+  ours.tanks == theirs.tanks
+    and @attempt.shop.levels() == other.attempt.shop.levels()
+    and ours.hoses.size == theirs.hoses.size
+    and every i, hose in ours.hoses {
+      theirs.hoses[i] == hose or theirs.hoses[i] == Hose { first: hose.second, second: hose.first }
+    }
 }

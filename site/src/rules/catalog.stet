@@ -6,6 +6,8 @@ import ./hose { opposite }
 import ./puzzle { Puzzle, Recipe, generate }
 import ./shop { Move }
 
+part proofs/catalog
+
 pub const job_count = 12
 pub const max_seed = 999_999
 

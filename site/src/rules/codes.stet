@@ -38,9 +38,12 @@ fn read_name(hex: Str) -> Name? {
 
 // Names the puzzle alone: its start and its marks, with each hose hung from left to right.
 pub fn write_puzzle(built: BuiltShop) -> Text {
-  Plan { tanks, hoses } = built.attempt.start.plan()
-  start = write_plan(Plan { tanks, hoses: hoses.map(hose => hose.left_to_right()) })
-  "{start}-{write_list(built.attempt.shop.levels())}"
+  "{write_plan(left_to_right(built.attempt.start))}-{write_list(built.attempt.shop.levels())}"
+}
+
+fn left_to_right(start: Draft) -> Plan {
+  Plan { tanks, hoses } = start.plan()
+  Plan { tanks, hoses: hoses.map(hose => hose.left_to_right()) }
 }
 
 pub fn write_draft(draft: Draft) -> Text { write_plan(draft.plan()) }
@@ -69,8 +72,7 @@ fn write_list(numbers: [Int]) -> Text {
 fn read_list<T: Copy + Equal + Owned>(text: Str, item_from: fn(Size) -> T?) -> List<T>? {
   spec parts = text.parts('.')
   claim match result {
-    some(items) => items.size == parts.size
-      and every i in 0..parts.size { item_in(parts[i], item_from) == items[i] }
+    some(items) => lists(text, items, item_from)
     none => any i in 0..parts.size { item_in(parts[i], item_from) is none }
   }
 

@@ -32,18 +32,7 @@ proof fn start_reads_back(draft: Draft, tanks: Str, hoses: Str) {
   claim read_start(tanks, hoses) == draft
 
   spec plan = draft.plan()
-  prove every i in 0..plan.tanks.size {
-    item_in(tanks.parts('.')[i], tank_from) == plan.tanks[i]
-  } by {
-    tank_reads_back(plan.tanks[i])
-  }
-
-  prove every i in 0..plan.hoses.size {
-    item_in(hoses.parts('.')[i], hose_from) == plan.hoses[i]
-  } by {
-    hose_reads_back(plan.hoses[i])
-  }
-
+  plan_is_listed(plan, tanks, hoses)
   prove read_list(tanks, tank_from) == plan.tanks
   prove read_list(hoses, hose_from) == plan.hoses
   prove plan.is_sound()
@@ -90,4 +79,58 @@ pub proof fn shop_reads_back(built: BuiltShop) {
   prove Attempt.of(attempt.start, attempt.moves) == attempt
   prove read_attempt(tanks, hoses, moves, marks) == attempt
   prove BuiltShop.of(built.name, attempt) == built
+}
+
+pub proof fn names_the_puzzle(one: BuiltShop, other: BuiltShop) {
+  claim (write_puzzle(one) == write_puzzle(other)) == one.is_same_puzzle(other)
+
+  spec (ours, theirs) = (left_to_right(one.attempt.start), left_to_right(other.attempt.start))
+  prove (ours.tanks == theirs.tanks)
+    == (one.attempt.start.shop.tanks == other.attempt.start.shop.tanks)
+  prove one.is_same_puzzle(other)
+    == (ours == theirs and one.attempt.shop.levels() == other.attempt.shop.levels())
+  puzzle_is_spelled(one)
+  puzzle_is_spelled(other)
+}
+
+proof fn puzzle_is_spelled(built: BuiltShop) {
+  spec plan = left_to_right(built.attempt.start)
+  spec parts = write_puzzle(built).parts('-')
+  claim parts.size == 3
+    and lists(parts[0], plan.tanks, tank_from)
+    and lists(parts[1], plan.hoses, hose_from)
+    and spells(parts[2], built.attempt.shop.levels())
+
+  spec tanks = write_list(plan.tanks.map(tank_number))
+  spec hoses = write_list(plan.hoses.map(hose_number))
+  spec marks = write_list(built.attempt.shop.levels())
+  prove not tanks.has('-') and not hoses.has('-') and not marks.has('-')
+  prove parts == [tanks.bytes, hoses.bytes, marks.bytes]
+  plan_is_listed(plan, tanks, hoses)
+}
+
+spec fn lists<T: Equal>(text: [u8], items: [T], item_from: fn(Size) -> T?) -> Bool {
+  parts = text.parts('.')
+  items.size == parts.size and every i in 0..parts.size { item_in(parts[i], item_from) == items[i] }
+}
+
+proof fn plan_is_listed(plan: Plan, tanks: Str, hoses: Str) {
+  require every hose in plan.hoses {
+    not hose.is_filled and has_two_digits(hose.first) and has_two_digits(hose.second)
+  }
+
+  require spells(tanks, plan.tanks.map(tank_number)) and spells(hoses, plan.hoses.map(hose_number))
+  claim lists(tanks, plan.tanks, tank_from) and lists(hoses, plan.hoses, hose_from)
+
+  prove every i in 0..plan.tanks.size {
+    item_in(tanks.parts('.')[i], tank_from) == plan.tanks[i]
+  } by {
+    tank_reads_back(plan.tanks[i])
+  }
+
+  prove every i in 0..plan.hoses.size {
+    item_in(hoses.parts('.')[i], hose_from) == plan.hoses[i]
+  } by {
+    hose_reads_back(plan.hoses[i])
+  }
 }
