@@ -8,8 +8,14 @@ import ./help { Help }
 import ./picker { Picker, WinCard, leave_workshop, open_workshop }
 import ./play
 import ./rules/trial { move_limit }
+import ./scores
 import ./sound
 import ./stage { Stage }
+import ./unfinished
+
+// Neither of these two can be called in the Workshop, so nothing there changes a game or its stars.
+claim never uses unfinished.keep except [play.make_in_game, play.keep_game]
+claim never uses scores.record except [play.make_in_game]
 
 type Panel = picker | help
 

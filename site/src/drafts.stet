@@ -35,6 +35,8 @@ fn read(text: Str) -> Draft? {
 }
 
 fn keep(next: Draft) {
+  claim before Storage.set(_, key, _) { key == "draft" }
+
   @current = next
   _ = Storage.set(:local, draft_key, json.encode(KeptDraft { code: codes.write_draft(next) }))
   @last_seen = Storage.get(:local, draft_key)

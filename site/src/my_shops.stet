@@ -24,7 +24,11 @@ pub fn add(shop: Choice) -> Bool {
   Storage.set(:local, key_of(shop), json.encode(Entry { code: shop.code(), number }))
 }
 
-pub fn remove(shop: Choice) { _ = Storage.set(:local, key_of(shop), none) }
+pub fn remove(shop: Choice) {
+  claim before Storage.set(_, key, _) { key.starts_with("built/") }
+
+  _ = Storage.set(:local, key_of(shop), none)
+}
 
 fn sound_entries() -> List<(Choice, u32)> {
   Storage.keys(:local).filter(key => key.starts_with(key_prefix)).filter_map(key => read(key))

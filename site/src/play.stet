@@ -116,6 +116,9 @@ pub fn try_draft() {
 }
 
 pub fn finish(built: BuiltShop) {
+  claim before Storage.set(_, key, _) { key.starts_with("built/") }
+  claim @choice == :built(built) and @game.puzzle == built.puzzle()
+
   start(:built(built))
   is_saved = my_shops.add(@choice)
   @notice = words.finished(built.attempt.moves.size, @game.puzzle.par(), is_saved)
@@ -153,6 +156,8 @@ pub fn make(move: Move) {
 }
 
 fn make_in_game(move: Move) {
+  proved require @mode is :playing
+
   before = @shop
   is_counted = @game.play(move) catch reason {
     @refusal = reason
@@ -225,7 +230,7 @@ pub fn undo() {
   match edit @mode {
     :playing => {
       @game.undo()
-      unfinished.keep(@choice, @game)
+      keep_game()
     }
     :building => drafts.undo()
     :trying(trial) => trial.undo()
@@ -238,7 +243,7 @@ pub fn redo() {
   match edit @mode {
     :playing => {
       @game.redo()
-      unfinished.keep(@choice, @game)
+      keep_game()
     }
     :building => drafts.redo()
     :trying(trial) => trial.redo()
@@ -250,11 +255,17 @@ pub fn restart() {
   match edit @mode {
     :playing => {
       @game.restart()
-      unfinished.keep(@choice, @game)
+      keep_game()
     }
     :building => {}
     :trying(trial) => trial.restart()
   }
+}
+
+fn keep_game() {
+  proved require @mode is :playing
+
+  unfinished.keep(@choice, @game)
 }
 
 fn leave_position() {

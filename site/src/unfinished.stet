@@ -23,7 +23,7 @@ fn text_at(key: Str) -> Text { Storage.get(:local, key) else "" }
 fn forget(key: Str) { _ = Storage.set(:local, key, none) }
 
 pub fn open(choice: Choice) -> Game {
-  claim result.follows_from_its_moves()
+  claim result.puzzle == choice.puzzle() and result.follows_from_its_moves()
   claim never uses Storage.set
 
   kept = json.try_decode<KeptGame>(text_at(key_of(choice))) else return Game(choice.puzzle())
