@@ -9,8 +9,6 @@ pub proof fn ids_tell_puzzles_apart(one: Choice, other: Choice) {
 
   claim (one.id() == other.id()) == is_one_puzzle
 
-  code_reads_back(one)
-  code_reads_back(other)
   if one is :built(a) and other is :built(b) { codes.names_the_puzzle(a, b) }
 }
 

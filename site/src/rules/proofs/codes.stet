@@ -6,15 +6,6 @@ spec fn spells(text: [u8], numbers: [Int]) -> Bool {
     and every i in 0..numbers.size { parsed_int(text.parts('.')[i]) == numbers[i] }
 }
 
-proof fn tank_reads_back(tank: TankPlan) {
-  claim 0 <= tank_number(tank) < 1_000_000 and tank_from(tank_number(tank)) == tank
-}
-
-proof fn hose_reads_back(hose: Hose) {
-  require not hose.is_filled and has_two_digits(hose.first) and has_two_digits(hose.second)
-  claim 0 <= hose_number(hose) < 10_000 and hose_from(hose_number(hose)) == hose
-}
-
 proof fn move_reads_back(move: Move) {
   require move.end.hose < 10 and has_two_digits(move.to)
   claim 0 <= move_number(move) < 10_000 and move_from(move_number(move)) == move
@@ -121,16 +112,4 @@ proof fn plan_is_listed(plan: Plan, tanks: Str, hoses: Str) {
 
   require spells(tanks, plan.tanks.map(tank_number)) and spells(hoses, plan.hoses.map(hose_number))
   claim lists(tanks, plan.tanks, tank_from) and lists(hoses, plan.hoses, hose_from)
-
-  prove every i in 0..plan.tanks.size {
-    item_in(tanks.parts('.')[i], tank_from) == plan.tanks[i]
-  } by {
-    tank_reads_back(plan.tanks[i])
-  }
-
-  prove every i in 0..plan.hoses.size {
-    item_in(hoses.parts('.')[i], hose_from) == plan.hoses[i]
-  } by {
-    hose_reads_back(plan.hoses[i])
-  }
 }
