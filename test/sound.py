@@ -214,8 +214,23 @@ def check_suspended_midway(page):
     assert page.run("contexts[0].state") == "suspended"
 
 
+def check_trial(page):
+    """A trial's move has its sounds, but a won game that's waiting isn't cheered again."""
+    page.open_first_job()
+    page.press("e", "ArrowUp", "Enter")
+    for_a_win = len(page.tones())
+    for button in ["nav button", "[aria-label=Workshop]", ".tools .primary"]:
+        page.run(f"document.querySelector('{button}').click()")
+        page.settle()
+
+    page.suspend_sound()
+    page.press("e", "ArrowUp", "Enter")
+    tones = page.tones()
+    assert tones == [True] * (for_a_win - 4), f"a trial had {len(tones)} of a win's {for_a_win} tones"
+
+
 CHECKS = [check_first_move, check_sound_off, check_every_way_to_move, check_sound_turned_on_later,
-          check_suspended_midway]
+          check_suspended_midway, check_trial]
 
 
 class QuietHandler(http.server.SimpleHTTPRequestHandler):

@@ -49,7 +49,9 @@ pub live shop = match @mode {
 pub live marks: List<Tank>? = if @mode is :playing { @game.puzzle.marks } else { none }
 pub live shown = @playback?.before else @shop
 pub live is_solved = @mode is :playing and @game.is_solved()
-pub live is_won = @game.is_solved() and @playback is none
+
+// A trial's water doesn't count, or a game that was won before it would be cheered again.
+pub live is_won = @game.is_solved() and (@playback is none or @mode is not :playing)
 
 // The move that the picture points out. The first job's is shown without being asked for.
 pub live suggested: Move? = match @hint {
