@@ -18,14 +18,16 @@ main > header hgroup { flex: 1; min-width: 1px; gap: 0 }
 main > header nav { display: flex; gap: 2px }
 main > header nav [aria-pressed]:not(:hover) { background: none; color: inherit }
 main > header h2 { margin: 0; color: #fff3d1; font-size: 1.4rem; line-height: 1.2 }
+h2 { overflow-wrap: anywhere }
 
-/* However wide a name's letters are, it can't push the shelves out of the window. */
-h2 {
+/* A built shop's long name shrinks with the window, so that it doesn't push the shelves out. */
+main > header h2.long-name {
   display: -webkit-box;
   -webkit-box-orient: vertical;
-  -webkit-line-clamp: 2;
+  -webkit-line-clamp: 3;
   overflow: hidden;
-  overflow-wrap: anywhere;
+  font-size: clamp(0.75rem, min(1.8vw, 4vh), 1.4rem);
+  line-height: 1.1;
 }
 
 h1 {
@@ -55,7 +57,6 @@ h3 { color: #fff3d1 }
 
 @media (max-width: 640px), (max-height: 480px) {
   main > header nav button { padding-inline: 5px }
-  main > header h2.long-name { font-size: 0.75rem; line-height: 1.1; -webkit-line-clamp: 3 }
 }
 
 /* A touch screen gets larger controls, for which the smallest windows have no room. */
