@@ -23,8 +23,13 @@ it, the page shows where the water would settle. By keyboard, **E** picks up the
 Par is the fewest moves that solve a puzzle. It earns three stars, up to two more moves earn two,
 and any other solution earns one.
 
+To build a shop, choose Workshop in Puzzles. Each tank has a tab of fields, and hose ends move as
+they do in a game. The letter keys are left to a field while it has the focus. "Try it" plays the
+draft, and "Finish" makes a puzzle of it.
+
 The page fits windows down to 320 by 480, or 568 by 320, and scrolls in smaller ones. In the largest
-shops, opening the puzzle or finding a hint can hold it up for a second or so on a desktop.
+shops, opening the puzzle or finding a hint can hold it up for a second or so on a desktop. The
+slowest built shop that's been found takes three seconds to open.
 
 ## The rules
 
@@ -167,7 +172,25 @@ A puzzle:
   can't be solved within the number of moves that the page names.
 - A game counts as lost just when some height, from 1 to 12 notches, has less water above it than
   the marks need. No further moves solve a lost game. A shop can also be past saving in other ways.
-- A puzzle's code reads back as the same job, day, or size and seed, so no two share a code.
+- A puzzle's code reads back as the same job, day, size and seed, or built shop, so no two share a
+  code.
+
+A built shop:
+
+- Every draft is within the limits, with safe fish and dry hoses, whatever was edited or stored.
+- The tanks and hoses that are asked for are accepted just if they're within those limits, and then
+  exactly as asked. What each kind of edit asks for, and the reason given, are only tested.
+- A trial counts a move just if the rules accept it, it changes the shop, and fewer than five, or
+  with several hoses four, have been counted. Otherwise its shop and moves stay as they were.
+- A trial can be finished just if some tank's cups have changed, and the marks are its settled water.
+- Whatever a link or the browser holds, a built shop starts as such a draft, and unsolved. All that's
+  proved of a puzzle holds for it, including par.
+- A built shop's code reads back with the same name, start, moves and marks, and a draft's as the
+  same draft. Getting them into the address or the browser, and out again, is only tested.
+- Two puzzles have the same id, under which stars and games are kept, just if they're the same
+  seeded puzzle, or built shops with the same start and marks.
+- Nothing that saves a game or stars is called while the Workshop or a trial is open. Finish opens
+  the shop that it's given, and saves only under My shops.
 
 A kept game:
 
@@ -179,25 +202,31 @@ A kept game:
   resumed from its moves. A game has none to keep just when it's solved or at Moves 0. Undo, redo
   and storing the moves are only tested.
 
-The proofs stop at the edge of rules/, but for the first of those, and two more: reading a kept game
-saves nothing, and asking again for a hint that's already been found starts no new search. They take
-rulebook.stet as the rules, and solution.stet as what playing and solving mean. The rulebook shares
-a few things with the code: the tables of how deep each fish needs its water and how many cups fill
-a notch, and the helpers that tell a hose's two ends apart.
+The proofs stop at the edge of rules/, but for the first of those, the last about a built shop, and
+two more: reading a kept game saves nothing, and asking again for a hint that's already been found
+starts no new search. They take rulebook.stet as the rules, and solution.stet as what playing and
+solving mean. The rulebook shares a few things with the code: the tables of how deep each fish needs
+its water and how many cups fill a notch, and the helpers that tell a hose's two ends apart.
 
 ## What's only tested
 
 - That the rulebook and those tables match the rules above. There are worked examples, and every
   move along random games is compared with a separate, plain model. A full search of that model
-  also confirms par for all twelve jobs, and for samples of each size and of shops with three hoses.
+  also confirms par for all twelve jobs, and for samples of each size, of shops with three hoses and
+  of built shops.
 - That a code goes on giving the same puzzle. The tanks, fish, hoses, marks and par are pinned for
   all twelve jobs and about a hundred random and daily shops, and a few are read back in a browser.
+  Three built shops' codes are pinned too.
 - That a seed gives a puzzle at all, and one with the par that its size asks for, on a sample of
   seeds. A seed that fell short would get an easier puzzle, whose par is still proved.
 - Undo and redo, against a plain list, and that they keep the last 1,000 steps. A game that comes
   back has room for its kept moves besides.
 - That each change is saved and read back, against a plain model of two tabs that play at random.
   The limit of 20, damaged games and scores, and a browser that won't save have worked examples.
+- That a built shop's code is refused if it's cut off anywhere, and that the page says when a link
+  is damaged.
+- Undo and redo in a draft and a trial, keeping the draft, and My shops. These have worked examples,
+  with two tabs, damage and a browser that won't save.
 - That every way of making a move starts or wakes the sound, and that Sound off plays no tone.
   That's in Chromium, with a stand-in for a browser that allows sound only during a gesture.
 - That a playback comes to an end, and that the page says when a game is lost.
@@ -216,10 +245,14 @@ measured in Chromium, but nobody has listened to them.
 
 In site/src, rules/ has the game, with no vars or views, and scene/ draws a frame from plain values.
 In rules/, rulebook.stet, solution.stet and proofs/ are only for the prover, and are never built.
-play.stet, hand.stet and scores.stet hold the state, and app.stet puts the views together.
-unfinished.stet keeps each game's moves under `game/CODE`, and their order under `game-order`.
+play.stet, hand.stet, drafts.stet and scores.stet hold the state, and app.stet puts the views
+together. unfinished.stet keeps each game's moves under `game/ID`, and their order under
+`game-order`. A seeded puzzle's id is its code. drafts.stet keeps `draft`, and my_shops.stet keeps
+each finished shop under `built/ID`. rules/codes.stet has the format of a built shop's link.
 
-It uses Stet's look, icons, dialog, toasts, shortcuts and extra/undo. It leaves out tooltips, since
-the buttons show their labels, and tabs and menus, since one dialog has room for every puzzle.
-extra/gestures is for panning and zooming, and the shop always fits its canvas. Games use Storage
-directly, since a slot has one fixed key, and records are loaded and saved only after a wait.
+It uses Stet's look, icons, dialog, tabs, toasts, shortcuts and extra/undo. It leaves out tooltips,
+since every button but a bin shows its label, and menus, since one dialog has room for every puzzle,
+and a tank's fields are plain selects. extra/gestures is for panning and zooming, and the shop
+always fits its canvas. Games and My shops use Storage directly, since a slot has one fixed key, and
+records are loaded and saved only after a wait. So does the draft, since a slot would let another
+tab change it in the middle of an edit.
