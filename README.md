@@ -182,9 +182,10 @@ A built shop:
   exactly as asked. What each kind of edit asks for, and the reason given, are only tested.
 - A trial counts a move just if the rules accept it, it changes the shop, and fewer than five, or
   with several hoses four, have been counted. Otherwise its shop and moves stay as they were.
-- A trial can be finished just if some tank's cups have changed, and the marks are its settled water.
-- Whatever a link or the browser holds, a built shop starts as such a draft, and unsolved. All that's
-  proved of a puzzle holds for it, including par.
+- A trial can be finished just if some tank's cups have changed, and the marks are where its water
+  settles.
+- Whatever a link or the browser holds, a built shop starts as such a draft, and unsolved. All
+  that's proved of a puzzle holds for it, including par.
 - A built shop's code reads back with the same name, start, moves and marks, and a draft's as the
   same draft. Getting them into the address or the browser, and out again, is only tested.
 - Two puzzles have the same id, under which stars and games are kept, just if they're the same

@@ -62,7 +62,8 @@ h3 { color: #fff3d1 }
 /* A touch screen gets larger controls, for which the smallest windows have no room. */
 @media (pointer: coarse) and ((max-width: 380px) or (max-height: 560px)) {
   main :is(nav, .tools, .parts, [role="tablist"]) > button { font-size: 0.875rem }
-  main :is(nav, .tools, .parts, [role="tablist"]) > button, main select { height: 34px; min-height: 0 }
+  main :is(nav, .tools, .parts, [role="tablist"]) > button,
+  main select { height: 34px; min-height: 0 }
 }
 
 /* On a phone that's on its side, the header has just one short row. */

@@ -226,7 +226,7 @@ def check_trial(page):
     page.suspend_sound()
     page.press("e", "ArrowUp", "Enter")
     tones = page.tones()
-    assert tones == [True] * (for_a_win - 4), f"a trial had {len(tones)} of a win's {for_a_win} tones"
+    assert tones == [True] * (for_a_win - 4), f"a trial had {len(tones)} of {for_a_win} tones"
 
 
 CHECKS = [check_first_move, check_sound_off, check_every_way_to_move, check_sound_turned_on_later,
