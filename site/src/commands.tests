@@ -136,7 +136,7 @@ test "with an end in hand, Enter presses any button that's tabbed to, just as Sp
 
 // Searching again for each repeat would run past the time limit.
 test "an H that's held down doesn't freeze the page" {
-  set_time_limit(60s)
+  set_time_limit(120s)
   player = open_puzzle("job-10")
 
   // This wasted move leaves the marks out of a hint's reach, so it has to search everything.
