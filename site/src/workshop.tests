@@ -182,3 +182,11 @@ test "the Workshop takes no notice of a game that's won or lost, which waits as 
   player.pick_job(number)
   expect player.tab.screen() == screen and player.tab.stored(:local, "game/job-{number}") == kept
 }
+
+test "random clicks and keys never break the Workshop" {
+  set_time_limit(240s)
+  player = open_puzzle("job-6", width: 390)
+  player.open_workshop()
+  if each(false, true) { player.tab.click("Try it") }
+  player.tab.run_random_steps(40)
+}
