@@ -25,7 +25,8 @@ and any other solution earns one.
 
 To build a shop, choose Workshop in Puzzles. Each tank has a tab of fields, and hose ends move as
 they do in a game. The letter keys are left to a field while it has the focus. "Try it" plays the
-draft, and "Finish" makes a puzzle of it.
+draft, and "Finish" makes a puzzle of it. "Swap a fish", under My shops, changes one tank's resident
+in a finished shop.
 
 The page fits windows down to 320 by 480, or 568 by 320, and scrolls in smaller ones. In the largest
 shops, opening the puzzle or finding a hint can hold it up for a second or so on a desktop. The
@@ -123,6 +124,21 @@ Built shops and their links:
   shops.
 - If the browser won't save, Finish still works, and says to keep the link.
 
+Swapping a fish:
+
+- The swapped shop has the same name, tanks, cups, hoses and marks. It opens as a picked puzzle
+  does, with its own link, par, stars and unfinished game. The old link still gives the old shop.
+- It replaces the old entry, and comes first in My shops. If that puzzle is already listed, it's
+  listed once, under the swapped shop's name.
+- A fish is refused if it would be too shallow in the tank's starting cups, or at its mark.
+- The trial's moves may strand the new fish on the way to the marks. The link then carries a
+  shortest way that doesn't, so par may rise. If there's none within a trial's limit of moves, the
+  swap is refused, since a link has to show that its shop can be solved.
+- A refusal gives its reason, and changes nothing. Canceling, or choosing the resident that's
+  already there, changes nothing either, and goes back to Puzzles.
+- If the browser won't save, the swapped shop still opens, the old entry stays, and the page says to
+  keep the link.
+
 These must always hold:
 
 - A game that comes back is one that its count of allowed moves reaches from the puzzle's start.
@@ -135,6 +151,8 @@ These must always hold:
   fish and dry hoses. It can be solved in par moves, and in no fewer.
 - A link gives everyone exactly the shop and marks that were finished.
 - Building, trying and finishing change no puzzle's stars or unfinished game.
+- A swap changes one resident, and no cup, hose or mark.
+- A swap changes neither the draft nor any puzzle's stars or unfinished game.
 
 ## What's proved
 
