@@ -11,6 +11,8 @@ import ./puzzle { Puzzle, Recipe, generate }
 import ./samples { random_attempt }
 import ./shop { Move, Shop }
 import ./solver
+import ./swap { Swap, swapped }
+import ./tank { Resident }
 
 data Jar { floor: Int, per_notch: Int, least: Int, most: Int, cups: Int }
 data Tube { jars: List<Int>, notches: List<Int>, is_wet: Bool }
@@ -220,4 +222,47 @@ test "in the model, a built shop can be solved in par, and in no fewer moves" {
   }
 
   expect pars == Set.of([1, 2, 3, 4, 5])
+}
+
+// Swaps in both the shop and the model, and says how that went.
+fn compare_swap(built: BuiltShop, tank: Size, resident: Resident) -> Text {
+  var model = model_of(built.attempt.start.shop)
+  least = Int(resident) * model.jars[tank].per_notch
+  model.jars[tank].least = least
+  marks = built.attempt.shop.levels()
+  next = swapped(built, Swap { tank, resident }) catch obstacle {
+    expect (obstacle == :shallow_start) == (model.jars[tank].cups < least)
+    expect (obstacle == :shallow_mark) == (marks[tank] < least <= model.jars[tank].cups)
+    if obstacle == :no_way {
+      expect not can_reach(model, marks, if model.tubes.size == 1 { 5 } else { 4 })
+    }
+
+    return obstacle.name
+  }
+
+  expect next.name == built.name and model_of(next.attempt.start.shop) == model
+  for move in next.attempt.moves {
+    model = model_after(model, move) else panic("the model refuses the link's moves")
+  }
+
+  expect model.cups() == marks and next.attempt.shop.levels() == marks
+  if next.attempt.moves == built.attempt.moves { return "same_way" }
+  expect_par(next.puzzle(), next.attempt.moves.size)
+  "other_way"
+}
+
+test "in the model, a swap changes one fish, and is refused only if that leaves no puzzle" {
+  set_time_limit(240s)
+  var outcomes = Set<Text>()
+
+  // Few shops are left with no way to their marks, so the last five seeds were picked for that.
+  for seed in List.filled_by(150, i => i) + [665, 1024, 2214, 6652, 9754] {
+    built = BuiltShop.of("Any", random_attempt(seed)) else continue
+    for tank in 0..built.attempt.shop.tanks.size {
+      for resident in Resident.all { outcomes.add(compare_swap(built, tank, resident)) }
+    }
+  }
+
+  expect outcomes.keys().sorted()
+    == ["no_way", "other_way", "same_way", "shallow_mark", "shallow_start"]
 }

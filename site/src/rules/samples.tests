@@ -44,6 +44,26 @@ pub fn finished(name: Name, start: Draft, moves: [Move]) -> BuiltShop {
   BuiltShop.of(name, attempt) else panic("no water has moved")
 }
 
+pub fn quick_shop() -> BuiltShop { finished("Quick", job_draft(1), [move_of(0, :first, 1, 2)]) }
+
+// Its three moves empty tank B on the way, which only the snail can stand.
+pub fn short_cut_shop() -> BuiltShop {
+  moves = finished("Steps", three_tanks(:snail), five_moves).puzzle().solution
+  finished("Steps", three_tanks(:snail), moves)
+}
+
+// Tank C starts and ends with 3 cups, but the marks can only be reached by emptying it.
+pub fn shop_with_a_dip() -> BuiltShop {
+  tanks: List<Tank> = [
+    tank_on(0, 6, width: :wide, resident: :goldfish, height: 3),
+    tank_on(6, 10, width: :medium, resident: :angelfish, height: 5),
+    tank_on(6, 3, height: 3),
+  ]
+
+  moves = [move_of(0, :first, 0, 0), move_of(0, :first, 1, 4), move_of(0, :first, 1, 3)]
+  finished("Dip", Draft.copy_of(Shop(tanks, [dry((1, 0), (2, 0))])), moves)
+}
+
 // Any draft that the limits allow.
 pub fn random_draft(edit rng: Rng) -> Draft {
   var tanks = List<Tank>()

@@ -50,6 +50,11 @@ pub fn Tank.of(
   Tank { shelf, height, width, resident, cups }
 }
 
+// Returns none if the water is too shallow for the newcomer.
+pub fn Tank.with_resident(self, resident: Resident) -> Tank? {
+  Tank.of(@shelf, @height, @width, resident, @cups)
+}
+
 pub fn Tank.is_full(self) -> Bool {
   claim result == (@surface() + @width.sixths_per_cup > @elevation(@height))
 
