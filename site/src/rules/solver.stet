@@ -1,6 +1,7 @@
 // Finds the shortest way to the marks. The marks are given as the tanks as they should end up.
 import ./flow
 import ./hose { Spot, opposite }
+import ./reach { promising_moves }
 import ./rulebook { state_of }
 import ./shop { Move, Shop, has_only_sunk }
 import ./solution { after_all, can_solve, is_shortest, spare_moves_do_no_harm, too_low_for_good }
@@ -95,6 +96,8 @@ pub fn shortest(start: Shop, marks: [Tank], limit: Int) -> List<Move>? {
   claim if result is some(moves) { moves.size <= max(0, limit) }
 
   if meets_marks(start, marks) { return [] }
+  proof lost_for_good(start, marks, limit)
+  if has_sunk_too_far(start, marks) { return none }
 
   // The proof: no route is ever ahead of a shortest solution, and if there's one within the limit,
   // some route keeps pace with it. `left` is how many moves that has to go after this round.
@@ -125,7 +128,7 @@ pub fn shortest(start: Shop, marks: [Tank], limit: Int) -> List<Move>? {
         or can_finish(longer, marks, left)
         or every i in 0..at { not can_solve(state_of(routes[i].shop), marks, left + 1) }
 
-      moves = possible_moves(route.shop)
+      moves = promising_moves(route.shop, marks, limit - length)
       for tried, move in moves {
         invariant every next in longer {
           is_route(next, start, length) and not can_solve(state_of(next.shop), marks, left - 1)
@@ -142,7 +145,10 @@ pub fn shortest(start: Shop, marks: [Tank], limit: Int) -> List<Move>? {
         prove after_all(state_of(start), route.moves + [move]) == state_of(shop)
         if meets_marks(shop, marks) { return route.moves + [move] }
         proof lost_for_good(shop, marks, left)
-        if length == limit or has_sunk_too_far(shop, marks) { continue }
+        if length == limit { continue }
+
+        // Most moves run no water, and so sink nothing.
+        if shop.tanks != route.shop.tanks and has_sunk_too_far(shop, marks) { continue }
         if seen.add(shop) { longer.push(Route { shop, moves: route.moves + [move] }) }
       }
 

@@ -45,3 +45,19 @@ test "a fish that's safe at the start and the mark is refused if every way betwe
     each(Resident.tetras, :goldfish, :angelfish),
   ) fails :no_way
 }
+
+// Of some 50,000 swaps in the largest shops, these need the longest search. The first has no way.
+test "the slowest swaps get their answer" {
+  set_time_limit(240s)
+  (code, tank, moves) = each(
+    ("57-532005.542008.550001.522009.532004-3301.2130.2302-122.1041.1110.1030-5.4.1.9.8", 3, 0),
+    ("57-502014.512000.520001.520000.512011-1122.2114.3244-2103.1000.101.43-10.4.1.2.9", 0, 4),
+  )
+  built = codes.read_shop(code) else panic("the code is damaged")
+  next = swapped(built, Swap { tank, resident: :angelfish }) catch obstacle {
+    expect obstacle == :no_way and moves == 0
+    return
+  }
+
+  expect next.attempt.moves.size == moves and next.attempt.moves != built.attempt.moves
+}
