@@ -24,6 +24,13 @@ pub fn add(shop: Choice) -> Bool {
   Storage.set(:local, key_of(shop), json.encode(Entry { code: shop.code(), number }))
 }
 
+// Returns false if the browser won't save the new one, and the old one then stays.
+pub fn replace_with(earlier: Choice, shop: Choice) -> Bool {
+  is_saved = add(shop)
+  if is_saved and key_of(earlier) != key_of(shop) { remove(earlier) }
+  is_saved
+}
+
 pub fn remove(shop: Choice) {
   claim before Storage.set(_, key, _) { key.starts_with("built/") }
 

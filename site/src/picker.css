@@ -22,7 +22,8 @@ h3, p, footer { margin: 0 }
 .tile small { color: #9cc7ca }
 
 .mine { display: grid; gap: 8px; margin: 0; padding: 0; outline: none }
-.mine li { display: grid; grid-template-columns: 1fr auto; align-items: center; gap: 4px }
+.mine li { display: grid; grid-template-columns: 1fr auto auto; align-items: center; gap: 4px }
+.swap { padding-inline: 7px }
 .mine .tile { overflow-wrap: anywhere }
 
 .stars { display: flex; gap: 2px }

@@ -4,8 +4,11 @@ import widgets/dialog
 import ./hand
 import ./my_shops
 import ./play
+import ./rules/built { BuiltShop }
 import ./rules/catalog { Choice, ShopSize, job_count, max_seed }
 import ./scores
+import ./swapping { SwapDialog }
+import ./words
 
 fn start(choice: Choice) {
   hand.put_back()
@@ -22,14 +25,26 @@ pub fn leave_workshop() {
   play.return_to_game()
 }
 
+fn pick(choice: Choice) {
+  if play.mode is not :playing { leave_workshop() }
+  if choice.id() == play.choice.id() { play.rename_as(choice) } else { start(choice) }
+}
+
+fn open_swapped(earlier: BuiltShop, swapped: BuiltShop) {
+  // If that puzzle is open already, a held end would hide the notice.
+  hand.put_back()
+  pick(:built(swapped))
+  play.announce(words.swap_done(my_shops.replace_with(:built(earlier), :built(swapped))))
+}
+
 fn random_shop(size: ShopSize) -> Choice { :random(size, Random.below(max_seed + 1)) }
 
 pub view Picker(on.close) {
   var daily = play.shop_of_the_day()
+  var swapping_in: BuiltShop? = none
 
   fn choose(choice: Choice) {
-    if play.mode is not :playing { leave_workshop() }
-    if choice.id() == play.choice.id() { play.rename_as(choice) } else { start(choice) }
+    pick(choice)
     on.close()
   }
 
@@ -66,12 +81,22 @@ pub view Picker(on.close) {
       "Workshop"
       <small>"Build a shop, and send it to a friend"</small>
     </button>
-    <MyShops on.choose={choose(value)}/>
+    <MyShops on.choose={choose(value)} on.swap={@swapping_in = value}/>
     <footer><button on.click={on.close()}>"Close"</button></footer>
   </dialog.Dialog>
+  if @swapping_in is some(shop) {
+    <SwapDialog
+      shop={shop}
+      on.swap={
+        open_swapped(shop, value)
+        on.close()
+      }
+      on.close={@swapping_in = none}
+    />
+  }
 }
 
-view MyShops(on.choose: Choice) {
+view MyShops(on.choose: Choice, on.swap: BuiltShop) {
   var shops = my_shops.list()
 
   fn remove(shop: Choice) {
@@ -83,6 +108,13 @@ view MyShops(on.choose: Choice) {
     for shop in @shops key shop.id() {
       <li>
         <Tile choice={shop} on.click={on.choose(shop)}/>
+        <button
+          class="ghost swap"
+          aria-label="Swap a fish in {shop.title()}"
+          on.click={if shop is :built(built) { on.swap(built) }}
+        >
+          "Swap a fish"
+        </button>
         <button class="ghost icon" aria-label="Remove {shop.title()}" on.click={remove(shop)}>
           <Icon name={icons.trash_2}/>
         </button>

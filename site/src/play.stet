@@ -126,6 +126,8 @@ pub fn finish(built: BuiltShop) {
   @notice = words.finished(built.attempt.moves.size, @game.puzzle.par(), is_saved)
 }
 
+pub fn announce(message: Message) { @notice = message }
+
 pub fn refuse(reason: Str) {
   @notice = Message { text: "Refused! {reason}", tone: :bad }
   sound.refuse()

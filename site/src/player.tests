@@ -65,6 +65,19 @@ pub fn Player.pick_my_shop(self, name: Str) {
   @tab.click(css(".mine .tile", text: name))
 }
 
+// Puzzles has to be open.
+pub fn Player.ask_to_swap(self, name: Str, tank: Size, resident: Str) {
+  @tab.click("Swap a fish in {name}")
+  @tab.type("Tank", "{tank}")
+  @tab.type("New resident", resident)
+}
+
+pub fn Player.swap(self, name: Str, tank: Size, resident: Str) {
+  @tab.click("Puzzles")
+  @ask_to_swap(name, tank, resident)
+  @tab.click("Swap")
+}
+
 // Finds the tanks again, after the shop or the room for it has changed.
 pub fn Player.look_at(edit self, shop: Shop) { self = player_for(@tab, shop) }
 

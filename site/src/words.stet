@@ -1,8 +1,10 @@
 // What the page calls things, and what it says about them.
+import ./rules/built { BuiltShop }
 import ./rules/draft { Draft, Flaw }
 import ./rules/flow { Forecast }
 import ./rules/hose { Spot }
 import ./rules/shop { Move, Refusal, Shop }
+import ./rules/swap { Obstacle, Swap }
 import ./rules/trial { Trial, move_limit }
 import ./scene/tubing { HoseColor }
 
@@ -84,11 +86,30 @@ pub fn finished(moves: Int, par: Int, is_saved: Bool) -> Message {
     "Your shop is open."
   }
 
+  with_link_advice(news, is_saved)
+}
+
+pub fn swap_done(is_saved: Bool) -> Message { with_link_advice("The fish is swapped.", is_saved) }
+
+fn with_link_advice(news: Str, is_saved: Bool) -> Message {
   if is_saved {
     return Message { text: "{news} Share copies its link.", tone: :good }
   }
 
   Message { text: "{news} This browser won't save it, so keep the link.", tone: :bad }
+}
+
+pub fn swap_refusal(shop: BuiltShop, swap: Swap, obstacle: Obstacle) -> Text {
+  attempt = shop.attempt
+  tank = attempt.start.shop.tanks[swap.tank]
+  (fish, place) = (swap.resident.name, "tank {tank_name(swap.tank)}")
+  least = swap.resident.depth_needed * tank.width.cups_per_notch
+  need = "The {fish} would need {least.with_noun("cup", "cups")}"
+  match obstacle {
+    :shallow_start => "Refused! {need}, and {place} starts with {tank.cups}."
+    :shallow_mark => "Refused! {need}, and {place}'s mark is {attempt.shop.tanks[swap.tank].cups}."
+    :no_way => "Refused! Every way to the marks within {move_limit(attempt.start)} moves would strand the {fish} in {place}."
+  }
 }
 
 fn level_changes(shop: Shop, next: Shop) -> Text {

@@ -1,0 +1,164 @@
+import test_tabs { css, open_tab, wait }
+import ./player { Player, open_puzzle }
+import ./rules/samples { job_draft }
+
+with test_tabs
+
+const a = 0
+const b = 1
+const strands_goldfish = "Refused! That would strand the goldfish in tank B."
+const keep_the_link = "The fish is swapped. This browser won't save it, so keep the link."
+
+fn make_quick() -> Player {
+  var player = open_puzzle("job-1")
+  player.open_workshop()
+  player.try_it(job_draft(1))
+  player.drag((1, 1), (1, 2))
+  player.finish_as("Quick")
+  player
+}
+
+// This runs tank B down to one notch, which is too shallow for a goldfish but not for tetras.
+fn hang_b1_again(player: Player) {
+  for key in ["e", "enter"] { player.tab.press(key) }
+  player.settle()
+}
+
+// What that move does in another browser, which has nothing saved.
+fn after_b1_at(link: Str, browser: Str) -> List<Text> {
+  tab = open_tab(link, browser: browser)
+  tab.set_frame_rate(10)
+  for key in ["e", "enter"] { tab.press(key) }
+  wait(5s)
+  tab.texts(css("h2, .cups"))
+}
+
+// Every key in the browser, and what it holds.
+fn all_stored(player: Player) -> List<(Text, Text?)> {
+  player.tab.stored_keys(:local).map(key => (key, player.tab.stored(:local, key)))
+}
+
+test "a swapped shop opens with its own link, and the draft and the old link keep the old fish" {
+  set_time_limit(240s)
+  player = make_quick()
+  tab = player.tab
+  old_link = tab.address()
+  hang_b1_again(player)
+  expect player.message() == strands_goldfish
+
+  player.swap("Quick", b, "tetras")
+  expect player.message() == "The fish is swapped. Share copies its link."
+  expect player.title() == "Quick" and player.cups() == ["2 → 6", "8 → 4"]
+  expect player.moves() == "0" and player.par() == "1" and player.hoses() == ["B1 dry A2"]
+  expect player.my_shops() == ["Quick 0"]
+  new_link = tab.address()
+  tab.click("Share")
+  expect new_link != old_link and tab.copied()?.ends_with(new_link) == true
+  hang_b1_again(player)
+  expect player.standing() == "8, 2, Moves 1"
+
+  player.open_workshop()
+  tab.click("B")
+  expect tab.value("Resident") == "goldfish"
+  expect after_b1_at(new_link, "one friend") == ["Quick", "8 → 6", "2 → 4"]
+  expect after_b1_at(old_link, "another") == ["Quick", "2 → 6", "8 → 4"]
+}
+
+test "a refusal says why, and neither it, the same fish nor canceling changes anything" {
+  set_time_limit(240s)
+  player = make_quick()
+  tab = player.tab
+  player.drag((1, 1), (1, 3))
+  before = (tab.address(), all_stored(player))
+  for (tank, resident, ending, refusal) in [
+    (a, "tetras", "Swap", "Refused! The tetras would need 3 cups, and tank A starts with 2."),
+    (b, "angelfish", "Swap", "Refused! The angelfish would need 6 cups, and tank B's mark is 4."),
+    (b, "goldfish", "Swap", ""),
+    (b, "tetras", "Cancel", ""),
+  ] {
+    tab.click("Puzzles")
+    player.ask_to_swap("Quick", tank, resident)
+    expect tab.texts(css("option:checked"))[0] == ["A: snail", "B: goldfish"][tank]
+    tab.click(ending)
+    if refusal != "" {
+      expect tab.texts(css("dialog [role=alert]")) == [refusal]
+      tab.type("New resident", "snail")
+      expect tab.count(css("dialog [role=alert]")) == 0
+      tab.press("escape")
+    }
+
+    expect tab.is_focused("Swap a fish in Quick") and tab.count(css("dialog")) == 1
+    tab.click("Close")
+    expect (tab.address(), all_stored(player)) == before and player.my_shops() == ["Quick 0"]
+    expect player.standing() == "4, 6, Moves 1"
+  }
+}
+
+test "a swapped shop has its own stars and game, and swapping back finds the old ones" {
+  set_time_limit(240s)
+  player = make_quick()
+  player.drag((1, 1), (1, 2))
+  player.tab.click("Restart")
+  player.drag((1, 1), (1, 3))
+  before = all_stored(player).filter(((key, _)) => not key.starts_with("built/"))
+
+  player.swap("Quick", b, "snail")
+  expect player.standing() == "2, 8, Moves 0" and player.my_shops() == ["Quick 0"]
+  player.swap("Quick", b, "goldfish")
+  expect player.standing() == "4, 6, Moves 1" and player.my_shops() == ["Quick 3"]
+  expect all_stored(player).filter(((key, _)) => not key.starts_with("built/")) == before
+}
+
+test "a swap leaves a trial, comes first, and takes the place of the same puzzle's entry" {
+  set_time_limit(240s)
+  var player = make_quick()
+  tab = player.tab
+  player.open_workshop()
+  tab.click("B")
+  tab.type("Resident", "tetras")
+  player.try_it(job_draft(1))
+  player.drag((1, 1), (1, 2))
+  player.finish_as("Shoal")
+
+  player.pick_job(6)
+  player.open_workshop()
+  tab.click("Copy the open puzzle")
+  player.try_it(job_draft(6))
+  player.drag((2, 3), (0, 0), hose: 1)
+  player.finish_as("Chain")
+  expect player.my_shops() == ["Chain 0", "Shoal 0", "Quick 0"]
+
+  player.open_workshop()
+  player.try_it(job_draft(6))
+  player.drag((2, 3), (0, 0), hose: 1)
+  player.swap("Quick", b, "goldfish")
+  tab.click("Close")
+  expect player.title() == "Trying the draft" and player.standing() == "2, 8, 8, Moves 1"
+
+  player.swap("Quick", b, "tetras")
+  expect player.title() == "Quick" and player.my_shops() == ["Quick 0", "Chain 0"]
+  hang_b1_again(player)
+  expect player.standing() == "8, 2, Moves 1"
+  player.reload()
+  expect player.title() == "Quick" and player.my_shops() == ["Quick 0", "Chain 0"]
+}
+
+test "if the browser won't save, the swapped shop opens, and the old entry stays" {
+  set_time_limit(240s)
+  player = make_quick()
+  player.tab.set_storage_full(true)
+  player.swap("Quick", b, "tetras")
+  expect player.message() == keep_the_link
+  expect after_b1_at(player.tab.address(), "friend") == ["Quick", "8 → 6", "2 → 4"]
+
+  // The same swap now gives the open puzzle, which goes on as it is, with its unsaved game.
+  player.drag((1, 1), (1, 3))
+  player.tab.press("e")
+  player.swap("Quick", b, "tetras")
+  expect player.message() == keep_the_link and player.standing() == "4, 6, Moves 1"
+
+  expect player.my_shops() == ["Quick 0"]
+  player.pick_my_shop("Quick")
+  hang_b1_again(player)
+  expect player.message() == strands_goldfish
+}
