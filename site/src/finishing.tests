@@ -1,5 +1,5 @@
 import test_tabs { BrowserTab, css }
-import ./player { Place, Player, open_puzzle }
+import ./player { Place, Player, open_puzzle, press_button, tab_to }
 import ./rules/samples { job_draft }
 
 with test_tabs
@@ -105,20 +105,6 @@ test "the largest shop is built by touch alone, in the smallest window" {
   type_hazy_reef(tab)
   tab.tap("Open the shop")
   expect_hazy_reef(player)
-}
-
-fn tab_to(tab: BrowserTab, control: Str) {
-  for _ in 0..30 {
-    if tab.is_focused(control) { return }
-    tab.press("tab")
-  }
-
-  panic("Tab doesn't reach {control}")
-}
-
-fn press_button(tab: BrowserTab, button: Str) {
-  tab_to(tab, button)
-  tab.press("enter")
 }
 
 test "the largest shop is built by keyboard alone, in the smallest window" {

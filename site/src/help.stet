@@ -51,6 +51,10 @@ pub view Help(on.close) {
         <b>"Finish "</b>
         "puts the marks where the water settles, and works out par. The shop is then listed under My shops, and Share copies its link."
       </li>
+      <li>
+        <b>"Swap a fish "</b>
+        "under My shops gives one tank of a finished shop a new resident, if the marks can still be reached. That makes another puzzle, with its own link and stars, which takes the old one's place in the list."
+      </li>
     </ul>
     <details>
       <summary>"Keys"</summary>

@@ -65,3 +65,8 @@ h3, p, footer { margin: 0 }
   .win { gap: 4px 10px; padding: 8px 10px; font-size: 0.75rem }
   .win .stars { font-size: 1.1rem }
 }
+
+/* The button takes two lines, to leave room for the shop's name. */
+@media (max-width: 420px) {
+  .swap { width: 52px; height: 44px; padding: 0 4px; font-size: 0.85rem; white-space: normal }
+}

@@ -78,6 +78,20 @@ pub fn Player.swap(self, name: Str, tank: Size, resident: Str) {
   @tab.click("Swap")
 }
 
+pub fn tab_to(tab: BrowserTab, control: Str) {
+  for _ in 0..30 {
+    if tab.is_focused(control) { return }
+    tab.press("tab")
+  }
+
+  panic("Tab doesn't reach {control}")
+}
+
+pub fn press_button(tab: BrowserTab, button: Str) {
+  tab_to(tab, button)
+  tab.press("enter")
+}
+
 // Finds the tanks again, after the shop or the room for it has changed.
 pub fn Player.look_at(edit self, shop: Shop) { self = player_for(@tab, shop) }
 

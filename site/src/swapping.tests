@@ -1,6 +1,9 @@
-import test_tabs { css, open_tab, wait }
-import ./player { Player, open_puzzle }
-import ./rules/samples { job_draft }
+import test_tabs { BrowserTab, css, open_blank_tab, open_tab, wait }
+import ./player { Player, open_puzzle, press_button, tab_to }
+import ./rules/catalog { Choice }
+import ./rules/samples {
+  finished, four_moves, job_draft, quick_shop, shop_with_a_dip, short_cut_shop,
+}
 
 with test_tabs
 
@@ -161,4 +164,109 @@ test "if the browser won't save, the swapped shop opens, and the old entry stays
   player.pick_my_shop("Quick")
   hang_b1_again(player)
   expect player.message() == strands_goldfish
+}
+
+// Lists the shop under My shops, as if it had been finished here.
+fn list_shop(tab: BrowserTab, built: BuiltShop, number: Int = 0) {
+  shop = Choice.built(built)
+  tab.store(:local, "built/{shop.id()}", "\{\"code\":\"{shop.code()}\",\"number\":{number}}")
+}
+
+fn open_with(built: BuiltShop, width: Int, height: Int, has_touch: Bool) -> BrowserTab {
+  tab = open_blank_tab()
+  if has_touch { tab.add_touch_screen() }
+  list_shop(tab, built)
+  tab.resize(width, height)
+  tab.visit("/")
+  tab.set_frame_rate(1)
+  tab
+}
+
+fn expect_hazy_reef(tab: BrowserTab, tank_d: Str) {
+  expect tab.texts(css("h2, .par dd")) == ["Hazy reef", "4"]
+  expect tab.texts(css(".cups")) == ["4 → 6", "3 → 7", "11 → 6", "10 → 8", "6 → 7"]
+  linked = Choice.from_code(tab.address().replace("/?puzzle=", "")) else panic("a damaged link")
+  expect linked.puzzle().start.tanks[3].resident.name == tank_d
+}
+
+// finishing.tests builds this shop by hand.
+test "the largest shop's fish is swapped by touch alone, and by keyboard alone, in a small window" {
+  set_time_limit(240s)
+  tab = open_with(finished("Hazy reef", job_draft(12), four_moves), 320, 480, true)
+  for button in ["Puzzles", "Swap a fish in Hazy reef"] { tab.tap(button) }
+  tab.type("Tank", "3")
+  tab.type("New resident", "angelfish")
+  tab.tap("Swap")
+  expect tab.is_visible("Refused! The angelfish would need 9 cups, and tank D's mark is 8.")
+  tab.type("New resident", "goldfish")
+  tab.tap("Swap")
+  expect_hazy_reef(tab, "goldfish")
+
+  press_button(tab, "Puzzles")
+  tab_to(tab, "Swap a fish in Hazy reef")
+  tab.key_down("enter")
+  for _ in 0..3 { tab.key_repeat("enter") }
+  tab.key_up("enter")
+  for key in "down down down tab home down".words() { tab.press(key) }
+  press_button(tab, "Swap")
+  expect_hazy_reef(tab, "tetras")
+  tab.press("h")
+  expect tab.has_text(css(".message"), "Hint: move")
+}
+
+test "the button, the dialog and its longest refusal fit the smallest windows" {
+  set_time_limit(240s)
+  (width, height) = each((320, 480), (568, 320))
+  name = "🐟".repeat(30)
+  tab = open_with(shop_with_a_dip().renamed(name), width, height, each(false, true))
+  tab.click("Puzzles")
+  expect not tab.overflows_horizontally(css(".picker"))
+  tab.click("Swap a fish in {name}")
+  tab.type("Tank", "2")
+  tab.type("New resident", "angelfish")
+  tab.click("Swap")
+  expect tab.texts(css("dialog [role=alert]"))
+    == ["Refused! Every way to the marks within 5 moves would strand the angelfish in tank C."]
+
+  frame = tab.bounding_box(css("dialog.swap"))
+  expect frame.y >= 0.0 and frame.y + frame.height <= F64(height)
+  expect frame.x >= 0.0 and frame.x + frame.width <= F64(width)
+  for box in tab.bounding_boxes(css("dialog.swap :is(h3, select, p, button)")) {
+    expect box.y >= frame.y and box.y + box.height <= frame.y + frame.height
+    expect box.x >= frame.x and box.x + box.width <= frame.x + frame.width
+  }
+}
+
+test "a fish that the builder's moves would strand gets a shop with a higher par, and a sound link" {
+  set_time_limit(120s)
+  player = open_puzzle("job-1")
+  list_shop(player.tab, short_cut_shop())
+  player.swap("Steps", b, "tetras")
+  expect player.par() == "5" and player.my_shops() == ["Steps 0"]
+  friend = open_tab(player.tab.address(), browser: "friend")
+  expect friend.texts(css("h2, .par dd, .cups")) == ["Steps", "5", "4 → 8", "1 → 2", "9 → 4"]
+}
+
+test "two tabs that swap the same entry keep each other's shops" {
+  set_time_limit(120s)
+  (one, other) = (open_puzzle("job-1", width: 390), open_puzzle("job-1", width: 390))
+  list_shop(one.tab, quick_shop())
+  list_shop(one.tab, short_cut_shop(), number: 1)
+  for (player, resident) in [(one, "tetras"), (other, "snail")] {
+    player.tab.click("Puzzles")
+    player.ask_to_swap("Quick", b, resident)
+  }
+
+  for player in [one, other] { player.tab.click("Swap") }
+  for player in [one, other] {
+    expect player.my_shops() == ["Quick 0", "Quick 0", "Steps 0"]
+  }
+
+  expect one.tab.address() != other.tab.address()
+}
+
+test "Help mentions swapping" {
+  tab = open_tab("/")
+  tab.click("Help")
+  expect tab.has_text(css("dialog"), "Swap a fish under My shops")
 }
