@@ -1,7 +1,7 @@
 // Finds the shortest way to the marks. The marks are given as the tanks as they should end up.
 import ./flow
 import ./hose { Spot, opposite }
-import ./reach { promising_moves }
+import ./reach { has_each_way_on, leads_on, promising_moves }
 import ./rulebook { state_of }
 import ./shop { Move, Shop, has_only_sunk }
 import ./solution { after_all, can_solve, is_shortest, spare_moves_do_no_harm, too_low_for_good }
@@ -152,7 +152,7 @@ pub fn shortest(start: Shop, marks: [Tank], limit: Int) -> List<Move>? {
         if seen.add(shop) { longer.push(Route { shop, moves: route.moves + [move] }) }
       }
 
-      proof no_way_on(route.shop, moves, marks, left)
+      proof no_way_on(route.shop, moves, marks, left, limit - length)
     }
 
     routes = longer

@@ -22,15 +22,18 @@ spec fn can_finish(routes: [Route], marks: [Tank], left: Int) -> Bool {
   left > 0 and any route in routes { can_solve(state_of(route.shop), marks, left) }
 }
 
-spec fn leads_on(shop: Shop, move: Move, marks: [Tank], left: Int) -> Bool {
-  rulebook.after_move(state_of(shop), move) returns next and can_solve(next, marks, left)
-}
-
-// A solution has to begin with one of the possible moves.
-proof fn no_way_on(shop: Shop, moves: [Move], marks: [Tank], left: Int) {
-  require every move: Move { moves.has(move) == can_hang(shop, move) }
+// A solution has to begin with one of the promising moves.
+proof fn no_way_on(shop: Shop, moves: [Move], marks: [Tank], left: Int, most: Int) {
+  require has_each_way_on(moves, shop, marks, most)
   claim if shop.tanks != marks
+      and left <= most
       and every i in 0..moves.size { not leads_on(shop, moves[i], marks, left) } {
     not can_solve(state_of(shop), marks, left + 1)
+  }
+
+  prove every next: rulebook.State {
+    if left <= most and can_solve(next, marks, left) { can_solve(next, marks, most) }
+  } by {
+    spare_moves_do_no_harm(next, marks, left, most)
   }
 }
