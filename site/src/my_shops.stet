@@ -26,6 +26,8 @@ pub fn add(shop: Choice) -> Bool {
 
 // Returns false if the browser won't save the new one, and the old one then stays.
 pub fn replace_with(earlier: Choice, shop: Choice) -> Bool {
+  claim before remove(removed) { add(shop) returned true and key_of(removed) != key_of(shop) }
+
   is_saved = add(shop)
   if is_saved and key_of(earlier) != key_of(shop) { remove(earlier) }
   is_saved

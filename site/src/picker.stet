@@ -31,6 +31,10 @@ fn pick(choice: Choice) {
 }
 
 fn open_swapped(earlier: BuiltShop, swapped: BuiltShop) {
+  // So it changes neither the draft nor any puzzle's stars or game.
+  claim before Storage.set(_, key, _) { key.starts_with("built/") }
+  claim never uses scores.record
+
   // If that puzzle is open already, a held end would hide the notice.
   hand.put_back()
   pick(:built(swapped))

@@ -75,6 +75,8 @@ pub fn shop_of_the_day() -> Choice {
 }
 
 pub fn start(next: Choice) {
+  claim @choice == next and @game.puzzle == next.puzzle()
+
   return_to_game()
   @choice = next
   @game = unfinished.open(next)
