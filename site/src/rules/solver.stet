@@ -96,7 +96,6 @@ pub fn shortest(start: Shop, marks: [Tank], limit: Int) -> List<Move>? {
   claim if result is some(moves) { moves.size <= max(0, limit) }
 
   if meets_marks(start, marks) { return [] }
-  proof lost_for_good(start, marks, limit)
   if has_sunk_too_far(start, marks) { return none }
 
   // The proof: no route is ever ahead of a shortest solution, and if there's one within the limit,

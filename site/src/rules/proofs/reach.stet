@@ -43,6 +43,8 @@ proof fn stuck_after_turn(state: State, marks: [Tank], index: Int, turn: Int) {
 
   if state.hoses.get(turn) is some(hose) {
     stuck_after_cup(state, marks, index, hose, :first)
+
+    // The cup may run the other way.
     stuck_after_cup(state, marks, index, hose, :second)
   }
 }
@@ -153,7 +155,6 @@ proof fn leaves_too_many(shop: Shop, marks: [Tank], move: Move, unserved: [Size]
   claim not leads_on(shop, move, marks, left)
 
   if after_hanging(state_of(shop), move) returns hung and settled(hung) returns next {
-    prove every index in unserved { is_stuck(hung, marks, index) }
     prove every index in unserved { is_stuck(next, marks, index) } by {
       stuck_once_settled(hung, marks, index)
     }
