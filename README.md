@@ -29,8 +29,9 @@ draft, and "Finish" makes a puzzle of it. "Swap a fish", under My shops, changes
 in a finished shop.
 
 The page fits windows down to 320 by 480, or 568 by 320, and scrolls in smaller ones. In the largest
-shops, opening the puzzle or finding a hint can hold it up for a second or so on a desktop. The
-slowest built shop that's been found takes three seconds to open.
+shops, opening the puzzle or finding a hint can hold it up for as much as a second on a desktop. A
+swap can take longer, if it has to find another way to the marks. Of some 50,000 swaps in the
+largest shops, 800 had to, and the slowest of those takes five or six seconds.
 
 ## The rules
 
@@ -211,6 +212,16 @@ A built shop:
 - Nothing that saves a game or stars is called while the Workshop or a trial is open. Finish opens
   the shop that it's given, and saves only under My shops.
 
+A swap:
+
+- The swapped shop has the new resident in that tank, and the same name, other residents, tanks,
+  cups, hoses and marks. It's a built shop, so all of the above holds for it. It's another puzzle
+  just if the resident differs.
+- It's refused as too shallow just if the tank's starting cups or its mark are. Otherwise it's
+  refused only if no five moves, or with several hoses four, reach the marks with the new fish.
+- Opening it records no stars, and saves only under My shops. The old entry is removed only once the
+  new one is saved. Which entries are then listed, and in what order, is only tested.
+
 A kept game:
 
 - Whatever the browser holds, a puzzle opens at a shop that its count of allowed moves reaches from
@@ -221,11 +232,12 @@ A kept game:
   resumed from its moves. A game has none to keep just when it's solved or at Moves 0. Undo, redo
   and storing the moves are only tested.
 
-The proofs stop at the edge of rules/, but for the first of those, the last about a built shop, and
-two more: reading a kept game saves nothing, and asking again for a hint that's already been found
-starts no new search. They take rulebook.stet as the rules, and solution.stet as what playing and
-solving mean. The rulebook shares a few things with the code: the tables of how deep each fish needs
-its water and how many cups fill a notch, and the helpers that tell a hose's two ends apart.
+The proofs stop at the edge of rules/, but for the first of those, the last about a built shop, the
+last about a swap, and two more: reading a kept game saves nothing, and asking again for a hint
+that's already been found starts no new search. They take rulebook.stet as the rules, and
+solution.stet as what playing and solving mean. The rulebook shares a few things with the code: the
+tables of how deep each fish needs its water and how many cups fill a notch, and the helpers that
+tell a hose's two ends apart.
 
 ## What's only tested
 
@@ -246,6 +258,10 @@ its water and how many cups fill a notch, and the helpers that tell a hose's two
   is damaged.
 - Undo and redo in a draft and a trial, keeping the draft, and My shops. These have worked examples,
   with two tabs, damage and a browser that won't save.
+- That a swap gives an answer without a panic. Every swap in a sample of built shops is compared
+  with the plain model. Its dialog, its reasons, canceling, and that it leaves a trial have worked
+  examples, with two tabs and a browser that won't save. The touch test taps the buttons, but sets
+  the two selects directly.
 - That every way of making a move starts or wakes the sound, and that Sound off plays no tone.
   That's in Chromium, with a stand-in for a browser that allows sound only during a gesture.
 - That a playback comes to an end, and that the page says when a game is lost.
@@ -254,8 +270,8 @@ its water and how many cups fill a notch, and the helpers that tell a hose's two
   and the water, marks, stripes and hoses as read back from the canvas.
 
 Some things are checked as the page runs, and would panic if they were wrong: that a new shop is
-stocked within the rules, that only an accepted move is played back, and any index or sum that isn't
-proved safe.
+stocked within the rules, that a swapped shop is within the Workshop's limits, that only an accepted
+move is played back, and any index or sum that isn't proved safe.
 
 The scenery was only checked by eye. The sounds play in the tests, and their levels have been
 measured in Chromium, but nobody has listened to them.
@@ -268,6 +284,7 @@ play.stet, hand.stet, drafts.stet and scores.stet hold the state, and app.stet p
 together. unfinished.stet keeps each game's moves under `game/ID`, and their order under
 `game-order`. A seeded puzzle's id is its code. drafts.stet keeps `draft`, and my_shops.stet keeps
 each finished shop under `built/ID`. rules/codes.stet has the format of a built shop's link.
+rules/swap.stet swaps a fish, and rules/reach.stet keeps its search, and every other, short.
 
 It uses Stet's look, icons, dialog, tabs, toasts, shortcuts and extra/undo. It leaves out tooltips,
 since every button but a bin shows its label, and menus, since one dialog has room for every puzzle,
