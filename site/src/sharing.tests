@@ -72,7 +72,7 @@ test "the same start and marks share a game and stars, but not with the job that
   expect player.tab.address().starts_with("/?puzzle=medium-")
 }
 
-// Of some hundreds of the largest shops, these two need the longest search for par.
+// Of some hundreds of the largest shops, these two have the most shorter ways to rule out.
 test "the slowest shops open with their par" {
   set_time_limit(240s)
   (code, par) = each(

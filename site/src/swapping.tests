@@ -237,7 +237,7 @@ test "the button, the dialog and its longest refusal fit the smallest windows" {
   }
 }
 
-test "a fish that the builder's moves would strand gets a shop with a higher par, and a sound link" {
+test "a fish that the builder's moves would strand gets a higher par, and a sound link" {
   set_time_limit(120s)
   player = open_puzzle("job-1")
   list_shop(player.tab, short_cut_shop())
