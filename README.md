@@ -160,6 +160,9 @@ These must always hold:
 These hold for every shop, move and seed, in any call that returns. Working out a move is also
 proved to come to an end, and never to panic.
 
+The proofs cover the answers that the rules give. That the page asks the right question, and then
+shows or saves the answer, is only tested, except in the lines below that begin "On the page".
+
 The water:
 
 - No tank ever holds less than its fish needs or more than fits, even partway through a move.
@@ -188,7 +191,8 @@ A puzzle:
 - A game is solved just when every tank is at its mark, and its stars follow from its count of moves
   and par. Restarting after a move brings back the first shop, and a count of 0.
 - A hint is the first move of a shortest way to the marks. If an unsolved shop gets no hint, it
-  can't be solved within the number of moves that the page names.
+  can't be solved in three more moves. Dropping a hint once the shop changes is only tested.
+- On the page, asking again for a hint that's already been found starts no new search.
 - A game counts as lost just when some height, from 1 to 12 notches, has less water above it than
   the marks need. No further moves solve a lost game. A shop can also be past saving in other ways.
 - A puzzle's code reads back as the same job, day, size and seed, or built shop, so no two share a
@@ -199,18 +203,19 @@ A built shop:
 - Every draft is within the limits, with safe fish and dry hoses, whatever was edited or stored.
 - The tanks and hoses that are asked for are accepted just if they're within those limits, and then
   exactly as asked. What each kind of edit asks for, and the reason given, are only tested.
-- A trial counts a move just if the rules accept it, it changes the shop, and fewer than five, or
-  with several hoses four, have been counted. Otherwise its shop and moves stay as they were.
+- A trial counts a move just if the rules accept it, it changes the shop, and the trial has a move
+  left, of its five with one hose or four with more. Otherwise its shop and moves stay as they were.
+  Each move also passes through the trial's undo history, which is only tested.
 - A trial can be finished just if some tank's cups have changed, and the marks are where its water
   settles.
 - Whatever a link or the browser holds, a built shop starts as such a draft, and unsolved. All
   that's proved of a puzzle holds for it, including par.
 - A built shop's code reads back with the same name, start, moves and marks, and a draft's as the
   same draft. Getting them into the address or the browser, and out again, is only tested.
-- Two puzzles have the same id, under which stars and games are kept, just if they're the same
-  seeded puzzle, or built shops with the same start and marks.
-- Nothing that saves a game or stars is called while the Workshop or a trial is open. Finish opens
-  the shop that it's given, and saves only under My shops.
+- Two puzzles have the same id just if they're the same seeded puzzle, or built shops with the same
+  start and marks. That stars and games are kept under that id is only tested.
+- On the page, nothing that saves a game or stars is called while the Workshop or a trial is open.
+  Finish opens the shop that it's given, and saves only under My shops.
 
 A swap:
 
@@ -218,26 +223,25 @@ A swap:
   cups, hoses and marks. It's a built shop, so all of the above holds for it. It's another puzzle
   just if the resident differs.
 - It's refused as too shallow just if the tank's starting cups or its mark are. Otherwise it's
-  refused only if no five moves, or with several hoses four, reach the marks with the new fish.
-- Opening it records no stars, and saves only under My shops. The old entry is removed only once the
-  new one is saved. Which entries are then listed, and in what order, is only tested.
+  refused only if the new fish leaves no way to the marks within a trial's limit of moves.
+- On the page, opening it records no stars, and saves only under My shops.
+- On the page, the old entry is removed only after saving the new one has reported success. That it
+  really was saved, that the swapped shop is the one that opens, and what My shops then lists are
+  only tested.
 
 A kept game:
 
-- Whatever the browser holds, a puzzle opens at a shop that its count of allowed moves reaches from
-  the start, with as many cups as the start has.
+- On the page, whatever the browser holds, a game that's read back is one that its count of allowed
+  moves reaches from the puzzle's start, with as many cups as the start has. Reading saves nothing.
 - Kept moves come back whole if each is accepted, changes the shop and leaves it unsolved. Otherwise
   the puzzle opens at its start.
 - An unsolved game that got where it is by moves and restarts has the same shop and count when it's
   resumed from its moves. A game has none to keep just when it's solved or at Moves 0. Undo, redo
   and storing the moves are only tested.
 
-The proofs stop at the edge of rules/, but for the first of those, the last about a built shop, the
-last about a swap, and two more: reading a kept game saves nothing, and asking again for a hint
-that's already been found starts no new search. They take rulebook.stet as the rules, and
-solution.stet as what playing and solving mean. The rulebook shares a few things with the code: the
-tables of how deep each fish needs its water and how many cups fill a notch, and the helpers that
-tell a hose's two ends apart.
+The proofs take rulebook.stet as the rules, and solution.stet as what playing and solving mean. The
+rulebook shares a few things with the code: the tables of how deep each fish needs its water and how
+many cups fill a notch, and the helpers that tell a hose's two ends apart.
 
 ## What's only tested
 
