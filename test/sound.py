@@ -3,18 +3,9 @@
 
 A page test can't see whether a call was made during a gesture, so this drives the browser itself.
 """
-import functools
-import http.server
-import json
-import os
 import re
-import shutil
-import signal
-import subprocess
-import sys
-import tempfile
-import threading
-import time
+
+from chromium import Tab, run_checks
 
 # Sound stays suspended unless it's started or resumed while a person's own event is being handled.
 # `tones` says whether each tone could be heard.
@@ -60,60 +51,14 @@ OscillatorNode.prototype.start = function (when) {
 """
 
 
-class Page:
-    """One tab, by way of the DevTools protocol."""
-
-    def __init__(self, chromium, address):
-        self.chromium, self.address, self.last_id, self.session = chromium, address, 0, {}
-        target = self.send("Target.createTarget", url="about:blank")
-        self.session = self.send("Target.attachToTarget", flatten=True, **target)
-        self.send("Page.enable")
-        self.send("Page.addScriptToEvaluateOnNewDocument", source="{" + STRICT_SOUND + "}")
-        self.send("Page.addScriptToEvaluateOnNewDocument", source="localStorage.clear()")
-
-    def send(self, method, **params):
-        self.last_id += 1
-        request = {"id": self.last_id, "method": method, "params": params, **self.session}
-        self.chromium.stdin.write(json.dumps(request).encode() + b"\0")
-        self.chromium.stdin.flush()
-        while (reply := self.receive()).get("id") != self.last_id:
-            pass
-        assert "result" in reply and "exceptionDetails" not in reply["result"], reply
-        return reply["result"]
-
-    def receive(self):
-        message = bytearray()
-        while (byte := self.chromium.stdout.read(1)) != b"\0":
-            assert byte, "Chromium has stopped"
-            message += byte
-        return json.loads(message)
-
-    def run(self, code):
-        return self.send("Runtime.evaluate", expression=code, returnByValue=True,
-                         awaitPromise=True)["result"].get("value")
-
-    def text(self, selector):
-        return self.run(f"document.querySelector('{selector}')?.textContent ?? ''")
-
-    def wait_until(self, condition):
-        deadline = time.monotonic() + 60
-        while not self.run(f"Boolean({condition})"):
-            assert time.monotonic() < deadline, f"gave up waiting for {condition}"
-            time.sleep(0.05)
-
-    def settle(self):
-        self.run("new Promise(done => requestAnimationFrame(() => requestAnimationFrame(done)))")
-        self.wait_until("!document.querySelector('.message').textContent.includes('is running')")
+class Page(Tab):
+    def __init__(self, browser, context):
+        super().__init__(browser, context)
+        self.run_before_each_load(STRICT_SOUND)
+        self.run_before_each_load("localStorage.clear()")
 
     def open_first_job(self):
-        self.send("Page.navigate", url=f"{self.address}/?puzzle=job-1")
-        self.wait_until("document.querySelector('.tank')")
-        self.settle()
-
-    def press(self, *keys):
-        for key in keys:
-            for kind in ["keyDown", "keyUp"]:
-                self.send("Input.dispatchKeyEvent", type=kind, key=key)
+        self.visit("/?puzzle=job-1")
 
     def mouse(self, start, end):
         for kind, point in [("mousePressed", start), ("mouseMoved", end), ("mouseReleased", end)]:
@@ -232,43 +177,5 @@ def check_trial(page):
 CHECKS = [check_first_move, check_sound_off, check_every_way_to_move, check_sound_turned_on_later,
           check_suspended_midway, check_trial]
 
-
-class QuietHandler(http.server.SimpleHTTPRequestHandler):
-    def log_message(self, *_):
-        pass
-
-
-def start_chromium(profile):
-    names = [os.environ.get("CHROME"), os.environ.get("CHROME_PATH"),
-             "chrome-headless-shell", "chromium", "chromium-browser", "google-chrome"]
-    program = next((name for name in names if name and shutil.which(name)), None)
-    assert program, "this needs Chromium, on PATH or at CHROME_PATH"
-
-    # It takes requests on file 3 and replies on file 4. It only ever loads this project's page.
-    return subprocess.Popen(
-        ["sh", "-c", 'exec "$@" 3<&0 4>&1 >/dev/null 2>&1', "sh", program, "--headless",
-         "--no-sandbox", "--disable-gpu", "--disable-background-networking", "--mute-audio",
-         "--remote-debugging-pipe", "--window-size=1000,800", f"--user-data-dir={profile}"],
-        stdin=subprocess.PIPE, stdout=subprocess.PIPE)
-
-
-def main():
-    signal.signal(signal.SIGALRM, lambda *_: sys.exit("the browser stopped answering"))
-    signal.alarm(300)
-    handler = functools.partial(QuietHandler, directory=os.environ["SITE"])
-    server = http.server.ThreadingHTTPServer(("127.0.0.1", 0), handler)
-    threading.Thread(target=server.serve_forever, daemon=True).start()
-
-    with tempfile.TemporaryDirectory(ignore_cleanup_errors=True) as profile:
-        chromium = start_chromium(profile)
-        try:
-            page = Page(chromium, f"http://127.0.0.1:{server.server_port}")
-            for check in CHECKS:
-                check(page)
-        finally:
-            chromium.terminate()
-            chromium.wait()
-
-
 if __name__ == "__main__":
-    main()
+    run_checks(CHECKS, Page)
