@@ -58,6 +58,9 @@ class Tab:
     def text(self, selector):
         return self.run(f"document.querySelector('{selector}')?.textContent ?? ''")
 
+    def texts(self, selector):
+        return self.run(f"[...document.querySelectorAll('{selector}')].map(it => it.textContent)")
+
     def wait_until(self, condition):
         deadline = time.monotonic() + 60
         while not self.run(f"Boolean({condition})"):
@@ -72,6 +75,12 @@ class Tab:
         self.send("Page.navigate", url=self.browser.address + address)
         self.wait_until("document.querySelector('.tank')")
         self.settle()
+
+    def click(self, *labels):
+        for label in labels:
+            self.run(f"""[...document.querySelectorAll("button")]
+                .find(it => [it.ariaLabel, it.textContent].includes({json.dumps(label)})).click()""")
+            self.settle()
 
     def press(self, *keys):
         for key in keys:
