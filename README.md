@@ -10,7 +10,7 @@ It's written in Stet, whose pages are experimental. This one has only been tried
 not in Safari or Firefox.
 
     stet run --watch       # serves it at http://127.0.0.1:8080
-    stet test --scripts    # test/sound.py needs Python 3.10 as well as Chromium
+    stet test --scripts    # the scripts in test/ need Python 3.10 as well as Chromium
     stet prove
 
 ## Playing
@@ -72,6 +72,12 @@ Unfinished games:
   at its start, and other games and all stars are untouched.
 - If the browser won't save, play goes on without a notice, and what was last saved stays.
 - Addresses and Share name only the puzzle.
+
+Back and Forward:
+
+- Coming back by either opens the puzzle that was showing again, as a reload would, with its game as
+  it's kept now. It closes the Workshop, a trial or a dialog, and puts back a held end.
+- The Workshop then opens on the draft as it's kept now. Coming back saves nothing.
 
 Stars and sound:
 
@@ -146,6 +152,7 @@ These must always hold:
   Whatever the browser holds, no fish is stranded and no cup appears or vanishes.
 - Leaving an unfinished game and coming back to it while it's kept changes neither the shop nor the
   count.
+- Going Back or Forward never loses a kept game, the draft or a star.
 - One damaged score, game or entry of My shops never costs another.
 - A code goes on giving the puzzle that it gives today.
 - Whatever a link or the browser holds, a built shop that opens has an unsolved start, with safe
@@ -238,6 +245,7 @@ A kept game:
 - An unsolved game that got where it is by moves and restarts has the same shop and count when it's
   resumed from its moves. A game has none to keep just when it's solved or at Moves 0. Undo, redo
   and storing the moves are only tested.
+- On the page, what's done on coming back by Back or Forward saves and removes nothing.
 
 The proofs take rulebook.stet as the rules, and solution.stet as what playing and solving mean. The
 rulebook shares a few things with the code: the tables of how deep each fish needs its water and how
@@ -258,6 +266,8 @@ many cups fill a notch, and the helpers that tell a hose's two ends apart.
   back has room for its kept moves besides.
 - That each change is saved and read back, against a plain model of two tabs that play at random.
   The limit of 20, damaged games and scores, and a browser that won't save have worked examples.
+- That Back and Forward give the game, draft, stars and My shops as they're kept now. After random
+  doings in two tabs, the page is compared with a new tab's, in Chromium itself.
 - That a built shop's code is refused if it's cut off anywhere, and that the page says when a link
   is damaged.
 - Undo and redo in a draft and a trial, keeping the draft, and My shops. These have worked examples,

@@ -4,6 +4,7 @@ import icons { Icon }
 import widgets/toasts
 import ./commands
 import ./counter { Counter }
+import ./hand
 import ./help { Help }
 import ./picker { Picker, WinCard, leave_workshop, open_workshop }
 import ./play
@@ -28,6 +29,23 @@ live title: Text = match play.mode {
 }
 
 live is_long_name = play.mode is :playing and play.choice is :built(_) and @title.char_count() > 14
+
+// Back and Forward can bring back a visit just as it was left, though another may have saved since.
+task hear_back_and_forward {
+  window.on_pageshow(event => if event.persisted { come_back() })
+
+  // Typing a new `#` also comes here, but the router hasn't yet given that address a state.
+  window.on_popstate(event => if event.state is not none { come_back() })
+}
+
+// The draft and My shops are read again as they next open.
+fn come_back() {
+  claim never uses Storage.set
+
+  @panel = none
+  hand.put_back()
+  play.start(play.choice)
+}
 
 action share() {
   skip if running

@@ -69,6 +69,17 @@ test "sharing copies a link to this puzzle" {
   expect tab.has_text(css(".toast"), "A link to this puzzle was copied.")
 }
 
+test "typing a # into the address leaves a trial open, and Back over it returns to the game" {
+  set_time_limit(120s)
+  player = open_puzzle("job-2")
+  player.open_workshop()
+  player.tab.click("Try it")
+  player.tab.visit("/?puzzle=job-2#x")
+  expect player.title() == "Trying the draft"
+  player.tab.back()
+  expect player.title() == "2. On the level"
+}
+
 test "the sound stays off after a reload" {
   tab = open_tab("/")
   expect tab.attribute("Sound", "aria-pressed") == "true"
