@@ -2,6 +2,11 @@
 """Checks that fields show their values whole. A page test can't see what a select cuts off."""
 from chromium import Tab, run_checks
 
+# These have both sides of each breakpoint, in all the windows that the page fits.
+WINDOWS = [(width, height)
+           for width in [320, 380, 381, 420, 421, 567, 568, 640, 641, 900, 901, 1920]
+           for height in [320, 480, 481, 560, 561] if width >= 568 or height >= 480]
+
 # Left to itself, a select is just as wide as its widest option needs.
 CUT_OFF = """[...document.querySelectorAll("select")].filter(field => {
   const unsqueezed = field.cloneNode(true);
@@ -50,7 +55,29 @@ def check_longest_values(page):
     page.expect_whole_values([(820, 1100), (568, 320), (320, 480)], has_touch=True)
 
 
-CHECKS = [check_longest_values]
+def expect_whole_values_everywhere(page):
+    for has_touch in [False, True]:
+        page.expect_whole_values(WINDOWS, has_touch)
+
+
+def check_workshop(page):
+    page.visit("/?puzzle=job-10")
+    page.click("Puzzles", "Workshop")
+    expect_whole_values_everywhere(page)
+
+
+def check_swap(page):
+    page.visit("/?puzzle=job-1")
+    page.click("Puzzles", "Workshop", "B")
+    page.choose("Resident", "angelfish")
+    page.click("Try it")
+    page.press("e", "ArrowUp", "ArrowUp", "Enter")
+    page.click("Finish", "Open the shop", "Puzzles", "Swap a fish")
+    assert "B: angelfish" in page.texts("option")
+    expect_whole_values_everywhere(page)
+
+
+CHECKS = [check_longest_values, check_workshop, check_swap]
 
 if __name__ == "__main__":
     run_checks(CHECKS, Page)
