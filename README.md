@@ -279,6 +279,8 @@ many cups fill a notch, and the helpers that tell a hose's two ends apart.
 - That every way of making a move starts or wakes the sound, and that Sound off plays no tone.
   That's in Chromium, with a stand-in for a browser that allows sound only during a gesture.
 - That a playback comes to an end, and that the page says when a game is lost.
+- That every field has room for each of its values, on both sides of each breakpoint, with a mouse
+  or a touch screen.
 - The page itself: that the mouse, touch and keys make the move that was meant, interrupted
   gestures, its messages, labels and win card, its address, saved stars, how it fits small windows,
   and the water, marks, stripes and hoses as read back from the canvas.

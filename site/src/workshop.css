@@ -5,16 +5,17 @@
 .part {
   display: flex;
   align-items: end;
-  justify-content: center;
+  justify-content: safe center;
   gap: 8px;
-  width: 400px;
+  width: 25rem;
   max-width: 100%;
   height: 62px;
   padding: 0;
 }
 
-label { flex: auto; gap: 2px; color: #9cc7ca; font-size: 0.75rem; white-space: nowrap }
-select { min-width: 0; font-size: 1rem }
+/* A field never shrinks, since that would cut off its value. */
+label { flex: 1 0 auto; gap: 2px; color: #9cc7ca; font-size: 0.75rem; white-space: nowrap }
+select { padding-inline: 8px 24px; font-size: 1rem }
 .hose-fields { display: grid }
 .hose-fields > button { height: 24px; min-height: 0; padding-block: 0; font-size: 0.75rem }
 
