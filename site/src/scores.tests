@@ -32,6 +32,17 @@ test "one damaged score leaves the others showing, and they outlast the next win
   expect stars_shown(player.tab) == [3, 0, 2, 0, 0, 3]
 }
 
+test "a puzzle that's named twice is unsolved, and costs no other its stars" {
+  set_time_limit(120s)
+  expect stars_shown(open_with_scores(`{"stars":{"job-1":3,"job-2":2,"job-2":1}}`))
+    == [3, 0, 0, 0, 0, 0]
+
+  player = open_puzzle("job-2")
+  player.drag((0, 2), (0, 1))
+  player.reload()
+  expect stars_shown(player.tab) == [3, 3, 0, 0, 0, 0]
+}
+
 const not_scores: List<Text> = [
   "0", "4", "-1", "2.5", "1e999", "99999999999999999999", "null", "true", `"3"`, `""`, "[3]",
   `{"stars":3}`, "[".repeat(200) + "]".repeat(200),
