@@ -45,7 +45,7 @@ test "a puzzle that's named twice is unsolved, and costs no other its stars" {
 
 const not_scores: List<Text> = [
   "0", "4", "-1", "2.5", "1e999", "99999999999999999999", "null", "true", `"3"`, `""`, "[3]",
-  `{"stars":3}`, "[".repeat(200) + "]".repeat(200),
+  `{"stars":3}`, `{"a":3,"a":3}`, "[".repeat(200) + "]".repeat(200),
 ]
 
 test "whatever stands in a score's place, and wherever, that puzzle alone is unsolved" {
@@ -69,4 +69,35 @@ test "text that isn't scores at all counts as none, and the next win sets it asi
   for key in ["e", "up", "enter"] { tab.press(key) }
   expect tab.stored(:local, "scores") == `{"stars":{"job-1":3}}`
   expect tab.stored(:local, "scores.unread") == text
+}
+
+// There are few names, so that they're often repeated, and the second has two spellings.
+table SavedName | spelling: Str      | id: Str {
+  first         | `"job-1"`          | "job-1"
+  second        | `"job-2"`          | "job-2"
+  escaped       | `"job\u002d2"`     | "job-2"
+  daily         | `"day-2027-01-08"` | "day-2027-01-08"
+  blank         | `""`               | ""
+  half_emoji    | `"\ud83d"`         | "�"
+}
+
+type SavedValue = sound(Stars) | damaged(u8)
+
+fn SavedValue.spelling(self) -> Text {
+  match self {
+    :sound(stars) => "{stars}"
+    :damaged(kind) => not_scores[Int(kind) % not_scores.size]
+  }
+}
+
+test "a puzzle has its stars just if it's named once, with a sound score" (
+  entries: List<(SavedName, SavedValue)>,
+) {
+  members = entries.map(((name, value)) => "{name.spelling}:{value.spelling()}")
+  scores = read_scores(`{"stars":{` + members.join(",") + "}}") else panic("every score was lost")
+  for puzzle in SavedName.all {
+    own = entries.filter(((name, _)) => name.id == puzzle.id)
+    expected: Stars? = if own is [(_, :sound(stars))] { stars } else { none }
+    expect scores.stars.get(puzzle.id) == expected
+  }
 }
