@@ -81,8 +81,9 @@ Back and Forward:
 
 Stars and sound:
 
-- A saved score that isn't 1, 2 or 3 counts as unsolved, for that puzzle alone. Text that can't be
-  read as scores at all counts as none, and the next win sets it aside as `scores.unread`.
+- A saved score that isn't 1, 2 or 3 counts as unsolved, for that puzzle alone. So does a puzzle
+  that's named more than once, even with the same score. Text that can't be read as scores at all
+  counts as none, and the next win sets it aside as `scores.unread`.
 - With Sound on, the click, tap or key press that makes a move starts the sound, or wakes it if the
   browser has suspended it. So do Undo, Redo and turning Sound on.
 
@@ -265,7 +266,9 @@ many cups fill a notch, and the helpers that tell a hose's two ends apart.
 - Undo and redo, against a plain list, and that they keep the last 1,000 steps. A game that comes
   back has room for its kept moves besides.
 - That each change is saved and read back, against a plain model of two tabs that play at random.
-  The limit of 20, damaged games and scores, and a browser that won't save have worked examples.
+  The limit of 20, damaged games, and a browser that won't save have worked examples.
+- That one damaged score costs no other, on drawn lists of scores with bad values and repeated
+  names.
 - That Back and Forward give the game, draft, stars and My shops as they're kept now. After random
   doings in two tabs, the page is compared with a new tab's, in Chromium itself.
 - That a built shop's code is refused if it's cut off anywhere, and that the page says when a link

@@ -8,16 +8,31 @@ import ./rules/game { Stars }
 data Scores { stars: Map<Text, Stars> = Map() }
 Scores is Json { is_saved = true }
 
-data UncheckedScores { stars: Map<Text, json.RawJson> = Map() }
+data UncheckedScores { stars: json.RawJson? = none }
 UncheckedScores is Json
 
 live saved = storage.slot("scores", Scores {}, from_text: read_scores)
 
 // A damaged score is left out first, so that it costs no other.
 fn read_scores(text: Str) -> Scores? {
-  var unchecked = try json.try_decode<UncheckedScores>(text)
-  unchecked.stars.retain((_, score) => json.try_decode<Stars>(score.text()) is not none)
-  json.try_decode<Scores>(json.encode(unchecked))
+  unchecked = (try json.try_decode<UncheckedScores>(text)).stars else return Scores {}
+  var scores = members_named_once(unchecked) catch _ { return none }
+  scores.retain((_, score) => json.try_decode<Stars>(score.text()) is not none)
+  json.try_decode<Scores>(json.fill(`{"stars":?}`, scores))
+}
+
+// Decoding it as a Map would fail whole at a repeated name.
+fn members_named_once(object: json.RawJson) -> Map<Text, json.RawJson> {
+  options = json.Options { allow_duplicates: true, keep_deeper_raw: true }
+  parsed = json.parse_with(object.text(), options)
+  var members = Map<Text, json.RawJson>(), repeated = Set<Text>()
+  for member in parsed.root().entries() {
+    if members.has(member.name) { repeated.add(member.name) }
+    members[member.name] = member.value.raw()
+  }
+
+  members.retain((name, _) => not repeated.has(name))
+  members
 }
 
 // It's 0 for a puzzle that hasn't been solved.
