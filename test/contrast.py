@@ -26,7 +26,7 @@ MEASURE = """async (png, selector) => {
     if (box.bottom > innerHeight) throw new Error(`${node.textContent} is outside the picture`);
     return [[node.textContent || "an icon", rowsIn(box)]];
   };
-  const top = document.querySelector("dialog[open]") ?? document;
+  const top = [...document.querySelectorAll("dialog[open]")].at(-1) ?? document;
   return [...top.querySelectorAll(selector)].flatMap(partsOf);
 }"""
 
@@ -43,6 +43,7 @@ class Label:
         pixels = [pixel for row in rows for pixel in row]
         self.name, self.contrast = name, contrast(min(pixels), max(pixels))
         self.ground = collections.Counter(rows[0]).most_common(1)[0][0]
+        self.is_solid = contrast(self.ground, rows[len(rows) // 2][len(rows[0]) // 2]) >= 3
 
 
 class Page(Tab):
@@ -66,6 +67,23 @@ class Page(Tab):
         faint = [label.name for label in self.labels(selector) if label.contrast < 4.5]
         assert not faint, f"in a {self.theme} theme, these can't be read: {faint}"
 
+    def expect_all_readable(self):
+        """Reads every control with the pointer away from it, and then over it."""
+        root = self.send("DOM.getDocument")["root"]["nodeId"]
+        self.send("CSS.enable")
+        buttons = self.send("DOM.querySelectorAll", nodeId=root, selector="button")["nodeIds"]
+        for states in [[], ["hover"]]:
+            for button in buttons:
+                self.send("CSS.forcePseudoState", nodeId=button, forcedPseudoClasses=states)
+            self.expect_readable("button, .hose small")
+        self.send("CSS.disable")
+
+    def expect_stars(self, selector, counts):
+        """An earned star is solid, and any other is an outline."""
+        self.expect_readable(selector)
+        solid = [star.is_solid for star in self.labels(selector)]
+        assert solid == [star < count for count in counts for star in range(3)], solid
+
     def ground(self, selector):
         return self.labels(selector)[0].ground
 
@@ -85,8 +103,53 @@ def check_sound_and_open_puzzle(page, theme):
     assert contrast(page.ground(OPEN_TILE), page.ground(".tile")) >= 3, "no puzzle stands out"
 
 
-CHECKS = [functools.partial(check, theme=theme)
-          for check in [check_sound_and_open_puzzle] for theme in ["light", "dark"]]
+def check_every_screen(page, theme):
+    page.force_colors(theme)
+    page.visit("/?puzzle=job-6")
+    page.expect_all_readable()
+    page.press("e", "e", "e", "e")
+    page.settle()
+    page.expect_all_readable()
+    held, other = [page.ground(f".hose [aria-pressed={state}]") for state in ["true", "false"]]
+    assert contrast(held, other) >= 3, "the held end doesn't stand out"
+    page.press("ArrowLeft", *["ArrowDown"] * 3, "Enter")
+    page.settle()
+    assert "filled" in page.texts(".hose small")
+    page.expect_all_readable()
+
+    for button in ["Help", "Close", "Puzzles", "Workshop", "Hoses", "Try it"]:
+        page.click(button)
+        page.expect_all_readable()
+    page.press("e", "ArrowDown", "ArrowDown", "Enter")
+    for button in ["Finish", "Open the shop", "Puzzles", "Swap a fish"]:
+        page.click(button)
+        page.expect_all_readable()
+
+
+def check_disabled(page, theme):
+    page.force_colors(theme)
+    page.visit("/?puzzle=job-1")
+    page.press("e", "ArrowUp", "Enter")
+    page.settle()
+    ink = {label.name: label.contrast for label in page.labels(".tools button")}
+    assert ink["Undo"] > ink["Hint"] + 3, f"after a win, Hint should be the fainter: {ink}"
+
+
+def check_stars(page, theme):
+    page.force_colors(theme)
+    page.run_before_each_load("""localStorage.scores = '{"stars":{"job-2":1,"job-3":3}}'""")
+    page.visit("/?puzzle=job-1")
+    for keys in [["ArrowUp", "ArrowUp"], ["ArrowDown"]]:
+        page.press("e", *keys, "Enter")
+        page.settle()
+    page.expect_all_readable()
+    page.expect_stars(".win .stars", [2])
+    page.click("Puzzles")
+    page.expect_stars(".jobs .stars", [2, 1, 3] + [0] * 9)
+
+
+CHECKS = [functools.partial(check, theme=theme) for theme in ["light", "dark"]
+          for check in [check_sound_and_open_puzzle, check_every_screen, check_disabled, check_stars]]
 
 if __name__ == "__main__":
     run_checks(CHECKS, Page)
