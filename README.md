@@ -33,6 +33,9 @@ shops, opening the puzzle or finding a hint can hold it up for as much as a seco
 swap can take longer, if it has to find another way to the marks. Of some 50,000 swaps in the
 largest shops, 800 had to, and the slowest of those takes five or six seconds.
 
+With forced colors on, as in a Windows contrast theme, the open puzzle, a held end and Sound while
+it's on have the theme's highlight. An earned star is solid, and any other is an outline.
+
 ## The rules
 
 From the brief:
@@ -284,6 +287,8 @@ many cups fill a notch, and the helpers that tell a hose's two ends apart.
 - That a playback comes to an end, and that the page says when a game is lost.
 - That every field has room for each of its values, on both sides of each breakpoint, with a mouse
   or a touch screen.
+- That buttons and stars can be read with forced colors on, from the pixels of each screen. That's
+  in Chromium's emulation of a light and a dark theme, and not on Windows.
 - The page itself: that the mouse, touch and keys make the move that was meant, interrupted
   gestures, its messages, labels and win card, its address, saved stars, how it fits small windows,
   and the water, marks, stripes and hoses as read back from the canvas.

@@ -77,3 +77,17 @@ h3 { color: #fff3d1 }
   main.building { grid-template: auto 1fr / minmax(0, 1fr) 312px }
   main.building > header { grid-column: 1 / -1 }
 }
+
+@media (forced-colors: active) {
+  /* Whatever is chosen takes the theme's pair of colors, and no other rule may replace either. */
+  [aria-pressed="true"], [aria-current] {
+    forced-color-adjust: none;
+    border-color: Highlight !important;
+    outline-color: Highlight;
+    background: Highlight !important;
+    color: HighlightText !important;
+  }
+
+  /* Fading would make these too faint. Unless the color is named, Chromium doesn't repaint them. */
+  button:disabled { opacity: 1; color: GrayText !important }
+}

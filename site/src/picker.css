@@ -70,3 +70,8 @@ h3, p, footer { margin: 0 }
 @media (max-width: 420px) {
   .swap { width: 52px; height: 44px; padding: 0 4px; font-size: 0.85rem; white-space: normal }
 }
+
+/* Yellow is lost on a light theme, and an earned star is still the solid one. */
+@media (forced-colors: active) {
+  .earned, .unearned { color: inherit }
+}
