@@ -1,4 +1,4 @@
-import test_tabs { css, open_tab }
+import test_tabs { BrowserTab, css, open_tab }
 import ./player { open_puzzle }
 
 with test_tabs
@@ -67,6 +67,26 @@ test "sharing copies a link to this puzzle" {
   tab.click("Share")
   expect tab.copied()?.ends_with("/?puzzle=small-77") == true
   expect tab.has_text(css(".toast"), "A link to this puzzle was copied.")
+}
+
+// The title, the address, and the link that Share copies.
+fn names_of_puzzle(tab: BrowserTab) -> (Text, Text, Text) {
+  tab.set_clipboard("")
+  tab.click("Share")
+  link = tab.copied() else panic("nothing was copied")
+  (tab.texts(css("h2"))[0], tab.address().cut('#').0, link.cut_last('/').1 else "")
+}
+
+test "after Back or Forward over a #, the address and Share name the puzzle that's showing" {
+  set_time_limit(120s)
+  var player = open_puzzle("job-2")
+  tab = player.tab
+  tab.visit("/?puzzle=job-2#x")
+  player.pick_job(5)
+  tab.back()
+  expect names_of_puzzle(tab) == ("5. Hold it high", "/?puzzle=job-5", "?puzzle=job-5")
+  tab.forward()
+  expect names_of_puzzle(tab) == ("5. Hold it high", "/?puzzle=job-5", "?puzzle=job-5")
 }
 
 test "typing a # into the address leaves a trial open, and Back over it returns to the game" {
