@@ -1,3 +1,4 @@
+import random
 import test_tabs { BrowserTab, css, open_tab }
 import ./player { open_puzzle }
 
@@ -87,6 +88,42 @@ test "after Back or Forward over a #, the address and Share name the puzzle that
   expect names_of_puzzle(tab) == ("5. Hold it high", "/?puzzle=job-5", "?puzzle=job-5")
   tab.forward()
   expect names_of_puzzle(tab) == ("5. Hold it high", "/?puzzle=job-5", "?puzzle=job-5")
+}
+
+test "wherever the tab has been, the address and Share name the puzzle that's showing" {
+  set_time_limit(240s)
+  var rng = random.new(each(0..2))
+  var player = open_puzzle("job-1", width: 390)
+  tab = player.tab
+
+  // These count the tab's history before and after where it is.
+  var behind = 0, ahead = 0
+  for turn in 0..30 {
+    match rng.below(10) {
+      0..=2 if behind > 0 => {
+        tab.back()
+        behind -= 1
+        ahead += 1
+      }
+      3 | 4 if ahead > 0 => {
+        tab.forward()
+        behind += 1
+        ahead -= 1
+      }
+      5 => player.reload()
+      6..=8 => player.pick_job(1 + rng.below(5))
+      else => {
+        mark = if rng.below(4) == 0 { "&" } else { "#" }
+        tab.visit("{tab.address().cut('#').0}{mark}{turn}")
+        behind += 1
+        ahead = 0
+      }
+    }
+
+    (heading, address, link) = names_of_puzzle(tab)
+    query = "?puzzle=job-{heading.cut('.').0}"
+    expect (address, link) == ("/{query}", query)
+  }
 }
 
 test "typing a # into the address leaves a trial open, and Back over it returns to the game" {
