@@ -81,6 +81,8 @@ Back and Forward:
 - Coming back by either opens the puzzle that was showing again, as a reload would, with its game as
   it's kept now. It closes the Workshop, a trial or a dialog, and puts back a held end.
 - The Workshop then opens on the draft as it's kept now. Coming back saves nothing.
+- Going over a `#` in the address is no different: the puzzle that was showing stays, and the
+  address is changed to name it. Typing a new `#` leaves the page as it is.
 
 Stars and sound:
 
@@ -157,6 +159,7 @@ These must always hold:
 - Leaving an unfinished game and coming back to it while it's kept changes neither the shop nor the
   count.
 - Going Back or Forward never loses a kept game, the draft or a star.
+- Share's link opens the puzzle that's showing.
 - One damaged score, game or entry of My shops never costs another.
 - A code goes on giving the puzzle that it gives today.
 - Whatever a link or the browser holds, a built shop that opens has an unsolved start, with safe
@@ -274,6 +277,8 @@ many cups fill a notch, and the helpers that tell a hose's two ends apart.
   names.
 - That Back and Forward give the game, draft, stars and My shops as they're kept now. After random
   doings in two tabs, the page is compared with a new tab's, in Chromium itself.
+- That the address and Share name the puzzle that's showing, after random picks, visits, reloads,
+  Back and Forward.
 - That a built shop's code is refused if it's cut off anywhere, and that the page says when a link
   is damaged.
 - Undo and redo in a draft and a trial, keeping the draft, and My shops. These have worked examples,

@@ -50,7 +50,7 @@ fn come_back() {
 action share() {
   skip if running
 
-  if await Clipboard.write(window.location.href) {
+  if await Clipboard.write("{window.origin}{window.location.pathname}{play.link}") {
     toasts.show("A link to this puzzle was copied.", kind: :success)
   } else {
     toasts.show("This browser wouldn't copy the link. The address bar has it.")

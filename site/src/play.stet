@@ -135,11 +135,14 @@ pub fn refuse(reason: Str) {
   sound.refuse()
 }
 
-// The address always names the puzzle, so that it can be reloaded or sent to a friend.
-task name_puzzle_in_address {
-  restart on @choice
+pub live link: Href = "?puzzle={@choice.code()}"
 
-  router.replace("?puzzle={@choice.code()}")
+// The address always names the puzzle, so that it can be reloaded or sent to a friend. Back and
+// Forward can bring up one that names another.
+task name_puzzle_in_address {
+  restart on @choice, router.query("puzzle")
+
+  router.replace(@link)
 }
 
 pub fn ask_for_hint() {
