@@ -33,6 +33,10 @@ shops, opening the puzzle or finding a hint can hold it up for as much as a seco
 swap can take longer, if it has to find another way to the marks. Of some 50,000 swaps in the
 largest shops, 800 had to, and the slowest of those takes five or six seconds.
 
+It has a few more limits. The letter keys need a Latin layout, though their buttons work with any.
+Very large text may make a narrow window scroll. In a browser that won't save, Finish may restart
+the open puzzle, if that's the one that was finished.
+
 With forced colors on, as in a Windows contrast theme, the open puzzle, a held end and Sound while
 it's on have the theme's highlight. An earned star is solid, and any other is an outline.
 
@@ -133,9 +137,10 @@ Built shops and their links:
   whichever way round a hose was hung. They share stars and an unfinished game, among the 20, but
   never with a seeded puzzle. Picking the open puzzle under another name changes only its name.
 - "My shops" lists each puzzle that was finished in this browser once, with its latest name and its
-  stars, latest finished first. Removing one leaves its link, stars and game. Tabs keep each other's
-  shops.
-- If the browser won't save, Finish still works, and says to keep the link.
+  stars, latest finished first. The bin removes one at once, and leaves its link, stars and game.
+  Tabs keep each other's shops.
+- If the browser won't save, Finish still works, and says to keep the link. The puzzle opens with
+  the game that was last saved, even if it was open already.
 
 Swapping a fish:
 
@@ -165,7 +170,7 @@ These must always hold:
 - Whatever a link or the browser holds, a built shop that opens has an unsolved start, with safe
   fish and dry hoses. It can be solved in par moves, and in no fewer.
 - A link gives everyone exactly the shop and marks that were finished.
-- Building, trying and finishing change no puzzle's stars or unfinished game.
+- Building, trying and finishing change no puzzle's stars or kept game.
 - A swap changes one resident, and no cup, hose or mark.
 - A swap changes neither the draft nor any puzzle's stars or unfinished game.
 
@@ -313,7 +318,8 @@ play.stet, hand.stet, drafts.stet and scores.stet hold the state, and app.stet p
 together. unfinished.stet keeps each game's moves under `game/ID`, and their order under
 `game-order`. A seeded puzzle's id is its code. drafts.stet keeps `draft`, and my_shops.stet keeps
 each finished shop under `built/ID`. rules/codes.stet has the format of a built shop's link.
-rules/swap.stet swaps a fish, and rules/reach.stet keeps its search, and every other, short.
+rules/swap.stet swaps a fish, and rules/reach.stet keeps its search, and every other, short. The
+scripts in test/ drive Chromium themselves, by way of chromium.py, for what a page test can't see.
 
 It uses Stet's look, icons, dialog, tabs, toasts, shortcuts and extra/undo. It leaves out tooltips,
 since every button but a bin shows its label, and menus, since one dialog has room for every puzzle,
