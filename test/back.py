@@ -33,7 +33,9 @@ class Page(Tab):
         assert self.go(steps) == "woken", "this needs a Chromium that has a back/forward cache"
 
     def saved(self):
-        return self.run("Object.entries(localStorage).filter(([key]) => !/^stet:/.test(key)).sort()")
+        """This leaves out the keys that Stet keeps for itself."""
+        entries = self.run("Object.entries(localStorage)")
+        return {key: text for key, text in entries if not key.startswith("stet:")}
 
     def show(self):
         """Only the tab in front has frames."""

@@ -79,7 +79,8 @@ class Tab:
     def click(self, *labels):
         for label in labels:
             self.run(f"""[...document.querySelectorAll("button")]
-                .find(it => [it.ariaLabel, it.textContent].includes({json.dumps(label)})).click()""")
+                .find(it => [it.ariaLabel, it.textContent].includes({json.dumps(label)}))
+                .click()""")
             self.settle()
 
     def press(self, *keys):

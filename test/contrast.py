@@ -8,7 +8,8 @@ from chromium import Tab, run_checks
 
 # For each word or icon of the elements, how bright its pixels are, row by row.
 MEASURE = """async (png, selector) => {
-  const picture = await createImageBitmap(new Blob([Uint8Array.from(atob(png), c => c.charCodeAt())]));
+  const file = new Blob([Uint8Array.from(atob(png), char => char.charCodeAt())]);
+  const picture = await createImageBitmap(file);
   const pen = new OffscreenCanvas(picture.width, picture.height).getContext("2d");
   pen.drawImage(picture, 0, 0);
   const linear = byte => byte <= 10 ? byte / 3294 : ((byte / 255 + 0.055) / 1.055) ** 2.4;
@@ -148,8 +149,8 @@ def check_stars(page, theme):
     page.expect_stars(".jobs .stars", [2, 1, 3] + [0] * 9)
 
 
-CHECKS = [functools.partial(check, theme=theme) for theme in ["light", "dark"]
-          for check in [check_sound_and_open_puzzle, check_every_screen, check_disabled, check_stars]]
+CHECKS = [check_sound_and_open_puzzle, check_every_screen, check_disabled, check_stars]
 
 if __name__ == "__main__":
-    run_checks(CHECKS, Page)
+    run_checks([functools.partial(check, theme=theme)
+                for theme in ["light", "dark"] for check in CHECKS], Page)
