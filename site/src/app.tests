@@ -1,35 +1,35 @@
 import random
-import test_tabs { BrowserTab, css, open_tab }
-import ./player { open_puzzle }
+import test_tabs { css, open_tab }
+import ./player { Player, open_address, open_puzzle }
 
 with test_tabs
 
 test "the page opens on the first job, with each tank's cups and mark" {
-  tab = open_tab("/")
-  expect tab.texts(css("h2")) == ["1. Opening time"]
-  expect tab.texts(css(".cups")) == ["2 → 6", "8 → 4"]
-  expect tab.texts(css(".tank small")) == ["●●●", "●●"]
+  player = open_address("/")
+  expect player.title() == "1. Opening time"
+  expect player.cups() == ["2 → 6", "8 → 4"]
+  expect player.tab.texts(css(".tank small")) == ["●●●", "●●"]
 }
 
 test "a link opens the puzzle that it names, and a broken one opens the first job" {
-  tab = open_tab("/?puzzle=medium-6")
-  expect tab.texts(css("h2")) == ["Medium shop no. 6"]
-  expect tab.texts(css(".cups")) == ["11 → 4", "5 → 9", "6 → 10", "8 → 7"]
-  tab.visit("/?puzzle=job-99")
-  expect tab.texts(css("h2")) == ["1. Opening time"]
+  player = open_address("/?puzzle=medium-6")
+  expect player.title() == "Medium shop no. 6"
+  expect player.cups() == ["11 → 4", "5 → 9", "6 → 10", "8 → 7"]
+  player.tab.visit("/?puzzle=job-99")
+  expect player.title() == "1. Opening time"
 }
 
 // links.tests pins these as native code, and the page grows them in JavaScript.
 test "a link gives the same small, large or daily shop in a browser" {
-  tab = open_tab("/?puzzle=small-77")
-  expect tab.texts(css(".cups")) == ["2 → 8", "13 → 6", "6 → 7"]
-  expect tab.texts(css(".hose")) == ["C4 dry B0"]
-  tab.visit("/?puzzle=large-999999")
-  expect tab.texts(css(".cups")) == ["13 → 9", "9 → 7", "14 → 9", "5 → 13", "5 → 8"]
-  expect tab.texts(css(".hose")) == ["E0 dry A3", "D1 dry B0"]
-  tab.visit("/?puzzle=day-2027-01-08")
-  expect tab.texts(css(".cups")) == ["9 → 6", "5 → 6", "3 → 9", "7 → 3"]
-  expect tab.texts(css(".hose")) == ["A0 dry B1", "A3 dry B0"]
+  player = open_address("/?puzzle=small-77")
+  expect player.cups() == ["2 → 8", "13 → 6", "6 → 7"]
+  expect player.hoses() == ["C4 dry B0"]
+  player.tab.visit("/?puzzle=large-999999")
+  expect player.cups() == ["13 → 9", "9 → 7", "14 → 9", "5 → 13", "5 → 8"]
+  expect player.hoses() == ["E0 dry A3", "D1 dry B0"]
+  player.tab.visit("/?puzzle=day-2027-01-08")
+  expect player.cups() == ["9 → 6", "5 → 6", "3 → 9", "7 → 3"]
+  expect player.hoses() == ["A0 dry B1", "A3 dry B0"]
 }
 
 test "undo, redo and restart move through the game" {
@@ -71,11 +71,12 @@ test "sharing copies a link to this puzzle" {
 }
 
 // The title, the address, and the link that Share copies.
-fn names_of_puzzle(tab: BrowserTab) -> (Text, Text, Text) {
+fn names_of_puzzle(player: Player) -> (Text, Text, Text) {
+  tab = player.tab
   tab.set_clipboard("")
   tab.click("Share")
   link = tab.copied() else panic("nothing was copied")
-  (tab.texts(css("h2"))[0], tab.address().cut('#').0, link.cut_last('/').1 else "")
+  (player.title(), tab.address().cut('#').0, link.cut_last('/').1 else "")
 }
 
 test "after Back or Forward over a #, the address and Share name the puzzle that's showing" {
@@ -85,9 +86,9 @@ test "after Back or Forward over a #, the address and Share name the puzzle that
   tab.visit("/?puzzle=job-2#x")
   player.pick_job(5)
   tab.back()
-  expect names_of_puzzle(tab) == ("5. Hold it high", "/?puzzle=job-5", "?puzzle=job-5")
+  expect names_of_puzzle(player) == ("5. Hold it high", "/?puzzle=job-5", "?puzzle=job-5")
   tab.forward()
-  expect names_of_puzzle(tab) == ("5. Hold it high", "/?puzzle=job-5", "?puzzle=job-5")
+  expect names_of_puzzle(player) == ("5. Hold it high", "/?puzzle=job-5", "?puzzle=job-5")
 }
 
 test "wherever the tab has been, the address and Share name the puzzle that's showing" {
@@ -120,7 +121,7 @@ test "wherever the tab has been, the address and Share name the puzzle that's sh
       }
     }
 
-    (heading, address, link) = names_of_puzzle(tab)
+    (heading, address, link) = names_of_puzzle(player)
     query = "?puzzle=job-{heading.cut('.').0}"
     expect (address, link) == ("/{query}", query)
   }
@@ -149,14 +150,14 @@ test "a chain carries water through a tank, and the forecast names every tank in
   player = open_puzzle("job-6")
   player.drag((2, 3), (0, 0), hose: 1)
   expect player.cups() == ["2 → 4", "8 → 10", "8 → 4"]
-  expect player.tab.texts(css(".hose")) == ["C4 dry A1", "B2 filled A0"]
+  expect player.hoses() == ["C4 dry A1", "B2 filled A0"]
   player.hold((2, 4), (2, 2))
   expect player.message()
     == "In tank C, notch 2: A rises to 4, B rises to 10, C falls to 4, and this hose sucks air."
   player.tab.pointer_up()
   expect not player.tab.is_visible(css(".win"))
   player.settle()
-  expect player.tab.texts(css(".win div")) == ["Solved in 2 moves It can't be done in fewer."]
+  expect player.win_card() == ["Solved in 2 moves It can't be done in fewer."]
 }
 
 test "a move that would spill a tank is refused" {

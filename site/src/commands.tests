@@ -5,7 +5,7 @@ with test_tabs
 
 test "a job can be solved with the keys alone" {
   player = open_puzzle("job-3")
-  for key in ["e", "down", "enter", "e", "left", "down", "enter"] { player.tab.press(key) }
+  player.press("e down enter e left down enter")
   player.settle()
   expect player.cups() == ["10 ✓", "3 ✓", "6 ✓"] and player.moves() == "2"
   player.tab.press("z")
@@ -18,7 +18,7 @@ test "a job can be solved with the keys alone" {
 
 test "an end that's carried by keys stays in the tanks, and skips its other end's" {
   player = open_puzzle("job-4")
-  for key in ["e", "e", "right", "up", "up", "up", "up"] { player.tab.press(key) }
+  player.press("e e right up up up up")
   expect player.message().starts_with("In tank C, notch 4")
   player.tab.press("left")
   expect player.message().starts_with("In tank A, notch 4")
@@ -38,8 +38,9 @@ test "an end's button picks it up, and letting go in the same spot refills the h
 }
 
 test "the hoses are orange, violet and lime, in the order of their turns" {
-  tab = open_puzzle("job-12").tab
-  expect tab.texts(css(".hose")) == ["D2 dry C0", "A2 dry C3", "C3 dry E3"]
+  player = open_puzzle("job-12")
+  tab = player.tab
+  expect player.hoses() == ["D2 dry C0", "A2 dry C3", "C3 dry E3"]
   expect tab.is_visible("Orange end in tank D, notch 2")
   expect tab.is_visible("Violet end in tank A, notch 2")
   expect tab.is_visible("Lime end in tank E, notch 3")
@@ -110,7 +111,7 @@ test "Enter on Undo undoes, though an end was picked up on the way there" {
   player = open_puzzle("job-1")
   player.drag((1, 1), (1, 3))
   player.tab.press_in("Orange end in tank B, notch 3", "enter")
-  for key in ["down", "tab", "tab"] { player.tab.press(key) }
+  player.press("down tab tab")
   expect player.tab.is_focused("Undo")
   player.tab.press("enter")
   expect player.moves() == "0"

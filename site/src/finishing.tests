@@ -1,4 +1,4 @@
-import test_tabs { BrowserTab, css }
+import test_tabs { css }
 import ./player { Place, Player, open_puzzle, press_button, tab_to }
 import ./rules/samples { job_draft }
 
@@ -66,9 +66,7 @@ test "a name that's too long is refused, and neither a held Enter nor Cancel end
 
 const no_fifth_move = "Refused! This trial allows only 4 moves. Finish, or undo one."
 
-fn type_hazy_reef(tab: BrowserTab) {
-  for key in ["shift+h", "a", "z", "y", "space", "r", "e", "e", "f"] { tab.press(key) }
-}
+fn type_hazy_reef(player: Player) { player.press("shift+h a z y space r e e f") }
 
 fn expect_hazy_reef(player: Player) {
   expect player.title() == "Hazy reef" and player.par() == "4"
@@ -102,7 +100,7 @@ test "the largest shop is built by touch alone, in the smallest window" {
   expect player.message() == no_fifth_move
 
   tab.tap("Finish")
-  type_hazy_reef(tab)
+  type_hazy_reef(player)
   tab.tap("Open the shop")
   expect_hazy_reef(player)
 }
@@ -128,13 +126,11 @@ test "the largest shop is built by keyboard alone, in the smallest window" {
     "e e e e e left left down down enter",
     "e e e up enter",
   ]
-  for move in moves {
-    for key in move.words() { tab.press(key) }
-  }
+  for move in moves { player.press(move) }
 
   expect player.message() == no_fifth_move
   press_button(tab, "Finish")
-  type_hazy_reef(tab)
+  type_hazy_reef(player)
   tab.press("enter")
   expect_hazy_reef(player)
   tab.press("h")

@@ -1,5 +1,5 @@
-import test_tabs { css, open_tab }
-import ./player { Player, open_puzzle }
+import test_tabs { css }
+import ./player { Player, open_address, open_puzzle }
 import ./rules/samples { job_draft, three_tanks }
 
 with test_tabs
@@ -25,7 +25,7 @@ test "a puzzle that's finished twice is listed once, and removing it leaves its 
   expect player.cups() == ["2 → 6", "8 → 4"] and player.par() == "1"
   expect player.my_shops() == ["Slow 0"] and tab.stored(:local, "scores") is none
   player.drag((1, 1), (1, 2))
-  expect tab.count(css(".win .earned")) == 3
+  expect player.stars_won() == 3
 
   player.open_workshop()
   player.try_it(job_draft(1))
@@ -147,6 +147,6 @@ test "if the browser won't save, Finish opens the shop, and says to keep its lin
   finish_chain(edit player)
   expect player.message() == "Your shop is open. This browser won't save it, so keep the link."
   expect player.title() == "Chain" and player.my_shops() == []
-  friend = open_tab(player.tab.address(), browser: "friend")
-  expect friend.texts(css("h2, .cups")) == ["Chain", "6 → 2", "4 → 8", "8 ✓"]
+  friend = open_address(player.tab.address(), browser: "friend")
+  expect friend.title() == "Chain" and friend.cups() == ["6 → 2", "4 → 8", "8 ✓"]
 }

@@ -1,26 +1,19 @@
-import test_tabs { BrowserTab, css, open_blank_tab, open_tab }
-import ./player { open_puzzle }
+import test_tabs { css, open_blank_tab }
+import ./player { Player, open_address, open_puzzle }
 import ./rules/catalog { Choice }
 import ./rules/flow
 
 with test_tabs
-
-fn stars_of_first_job(tab: BrowserTab) -> Int {
-  tab.click("Puzzles")
-  count = tab.count(css(".jobs .tile:first-child .earned"))
-  tab.click("Close")
-  count
-}
 
 test "a solved job shows its score, and leads to the next" {
   player = open_puzzle("job-1")
   player.drag((1, 1), (1, 3))
   player.drag((1, 3), (1, 2))
   tab = player.tab
-  expect tab.texts(css(".win div")) == ["Solved in 2 moves It can be done in 1."]
-  expect tab.count(css(".win .earned")) == 2
+  expect player.win_card() == ["Solved in 2 moves It can be done in 1."]
+  expect player.stars_won() == 2
   tab.click("Next job")
-  expect tab.texts(css("h2")) == ["2. On the level"] and tab.address() == "/?puzzle=job-2"
+  expect player.title() == "2. On the level" and tab.address() == "/?puzzle=job-2"
   expect player.moves() == "0" and tab.is_disabled("Undo") and not tab.is_visible(css(".win"))
 }
 
@@ -37,8 +30,8 @@ test "a puzzle that's dragged to its marks at par says so, and saves three stars
     shop = flow.after(shop, move)
   }
 
-  expect player.tab.texts(css(".win div")) == ["Solved in {par} moves It can't be done in fewer."]
-  expect player.tab.count(css(".win .earned")) == 3
+  expect player.win_card() == ["Solved in {par} moves It can't be done in fewer."]
+  expect player.stars_won() == 3
   expect player.tab.stored(:local, "scores") == "\{\"stars\":\{\"{code}\":3}}"
 }
 
@@ -49,7 +42,7 @@ test "three moves over par earn one star, which a better try replaces, even with
   player.drag((0, 2), (0, 1))
   player.drag((1, 4), (1, 3))
   player.drag((1, 3), (1, 2))
-  expect player.tab.texts(css(".win div")) == ["Solved in 4 moves It can be done in 1."]
+  expect player.win_card() == ["Solved in 4 moves It can be done in 1."]
   expect player.tab.stored(:local, "scores") == `{"stars":{"job-1":1}}`
 
   player.tab.click("Restart")
@@ -62,14 +55,14 @@ test "three moves over par earn one star, which a better try replaces, even with
 
 test "the best score is kept, and a later visit opens the first unsolved job" {
   player = open_puzzle("job-1")
-  expect stars_of_first_job(player.tab) == 0
+  expect player.job_stars()[0] == 0
   player.drag((1, 1), (1, 2))
   player.tab.click("Restart")
   player.drag((1, 1), (1, 3))
   player.drag((1, 3), (1, 2))
   player.tab.visit("/")
-  expect player.tab.texts(css("h2")) == ["2. On the level"]
-  expect stars_of_first_job(player.tab) == 3
+  expect player.title() == "2. On the level"
+  expect player.job_stars()[0] == 3
 }
 
 test "two tabs keep each other's scores" {
@@ -90,7 +83,7 @@ test "a full browser says that it couldn't save, and the next save keeps those s
   expect player.tab.has_text(css("body"), "couldn't be saved")
   player.tab.set_storage_full(false)
   player.tab.click("Next job")
-  for key in ["e", "up", "enter"] { player.tab.press(key) }
+  player.press("e up enter")
   expect player.tab.stored(:local, "scores") == `{"stars":{"job-1":3,"job-2":3}}`
 }
 
@@ -98,28 +91,30 @@ test "scores that can't be read count as none" {
   tab = open_blank_tab()
   tab.store(:local, "scores", `{"stars":{"job-1":7}}`)
   tab.visit("/")
-  expect stars_of_first_job(tab) == 0
+  expect Player { tab }.job_stars()[0] == 0
 }
 
 test "the picker opens the day's shop, and a random one that a reload keeps" {
-  tab = open_tab("/")
+  player = open_address("/")
+  tab = player.tab
   tab.click("Puzzles")
   tab.click(css(".tile", showing: "Shop of the day"))
   expect tab.address() == "/?puzzle=day-2027-03-01"
   tab.click("Puzzles")
   tab.click("Large random shop")
-  cups = tab.texts(css(".cups"))
-  expect cups.size == 5 and tab.texts(css(".par dd")) == ["4"]
+  cups = player.cups()
+  expect cups.size == 5 and player.par() == "4"
   tab.reload()
-  expect tab.texts(css(".cups")) == cups
+  expect player.cups() == cups
 }
 
 // The tests' clock starts at 09:00 UTC on 1 March.
 test "the day's shop follows the local date, and its link is the same puzzle anywhere" {
-  tab = open_blank_tab()
+  player = Player { tab: open_blank_tab() }
+  tab = player.tab
   tab.set_time_zone("Pacific/Honolulu")
   tab.visit("/?puzzle=day-2027-01-08")
-  expect tab.texts(css(".cups")) == ["9 → 6", "5 → 6", "3 → 9", "7 → 3"]
+  expect player.cups() == ["9 → 6", "5 → 6", "3 → 9", "7 → 3"]
   tab.click("Puzzles")
   tab.click(css(".tile", showing: "Shop of the day"))
   expect tab.address() == "/?puzzle=day-2027-02-28"
@@ -127,7 +122,7 @@ test "the day's shop follows the local date, and its link is the same puzzle any
 
 test "changing to a smaller shop drops the end in hand and the hint" {
   player = open_puzzle("job-10")
-  for key in ["h", "e", "e", "e", "e", "e"] { player.tab.press(key) }
+  player.press("h e e e e e")
   player.tab.click("Puzzles")
   player.tab.click(css(".tile", showing: "On the level"))
   player.settle()

@@ -12,7 +12,7 @@ test "a game outlasts a reload while its water runs, until it's solved" {
   expect player.message() == "The water is running…"
   tab.reload()
   expect player.standing() == "2, 8, 8, Moves 1"
-  expect tab.texts(css(".hose")) == ["C4 dry A1", "B2 filled A0"]
+  expect player.hoses() == ["C4 dry A1", "B2 filled A0"]
   expect player.message().starts_with("A hose that's still") and tab.address() == "/?puzzle=job-6"
 
   tab.click("Undo")
@@ -20,12 +20,11 @@ test "a game outlasts a reload while its water runs, until it's solved" {
   tab.click("Redo")
   player.settle()
   player.drag((2, 4), (2, 2))
-  expect tab.texts(css(".win h3")) == ["Solved in 2 moves"] and tab.count(css(".win .earned")) == 3
+  expect tab.texts(css(".win h3")) == ["Solved in 2 moves"] and player.stars_won() == 3
 
   tab.reload()
   expect player.standing() == "6, 4, 8, Moves 0"
-  tab.click("Puzzles")
-  expect tab.count(css(".jobs .tile:nth-child(6) .earned")) == 3
+  expect player.job_stars()[5] == 3
 }
 
 test "each puzzle keeps its own game, without what could have been redone" {

@@ -1,5 +1,5 @@
 // Plays the page as a person would, by pointing at places on its canvas.
-import test_tabs { BrowserTab, TestColor, becomes_true, css, open_blank_tab, wait }
+import test_tabs { BrowserTab, TestColor, becomes_true, css, open_blank_tab, open_tab, wait }
 import ./rules/catalog { Choice }
 import ./rules/draft { Draft }
 import ./rules/hose { Spot }
@@ -10,8 +10,14 @@ import ./scene/layout { Layout, Point }
 // A tank and a notch.
 pub type Place = (Size, Notches)
 
-pub data Player { tab: BrowserTab, layout: Layout }
+// Measuring the canvas takes Chromium, so a player who only reads and clicks has no layout.
+pub data Player { tab: BrowserTab, layout: Layout? = none }
 
+pub fn open_address(address: Str, browser: Str = "tab") -> Player {
+  Player { tab: open_tab(address, browser: browser) }
+}
+
+// This player can point at the canvas too.
 pub fn open_puzzle(code: Str, width: Int = 1000, height: Int = 700) -> Player {
   tab = open_blank_tab()
   tab.resize(width, height)
@@ -48,6 +54,14 @@ pub fn Player.finish_as(self, name: Str) {
   @tab.click("Open the shop")
 }
 
+// The stars that Puzzles shows for jobs 1 to 6.
+pub fn Player.job_stars(self) -> List<Int> {
+  @tab.click("Puzzles")
+  stars = List.filled_by(6, i => @tab.count(css(".jobs .tile:nth-child({i + 1}) .earned")))
+  @tab.click("Close")
+  stars
+}
+
 // Each name under My shops and its stars, as in "Quick 3".
 pub fn Player.my_shops(self) -> List<Text> {
   @tab.click("Puzzles")
@@ -76,6 +90,11 @@ pub fn Player.swap(self, name: Str, tank: Size, resident: Str) {
   @tab.click("Puzzles")
   @ask_to_swap(name, tank, resident)
   @tab.click("Swap")
+}
+
+// Presses each key in turn, as in "e up enter".
+pub fn Player.press(self, keys: Str) {
+  for key in keys.words() { @tab.press(key) }
 }
 
 pub fn tab_to(tab: BrowserTab, control: Str) {
@@ -107,8 +126,10 @@ fn player_for(tab: BrowserTab, shop: Shop) -> Player {
   Player { tab, layout: Layout(shop, box.width.round(), box.height.round()) }
 }
 
+fn Player.measured(self) -> Layout { @layout else panic("the canvas hasn't been measured") }
+
 pub fn Player.mouth(self, hose: Int, place: Place) -> Point {
-  @layout.mouth(hose, Spot { tank: place.0, notch: place.1 })
+  @measured().mouth(hose, Spot { tank: place.0, notch: place.1 })
 }
 
 pub fn Player.point(self, place: Place, hose: Int = 0) {
@@ -145,12 +166,19 @@ pub fn Player.slide(self, place: Place, finger: Int = 1) {
   @tab.finger_move(css("canvas"), at.x, at.y, finger: finger)
 }
 
+fn Player.only_text(self, selector: Str) -> Text {
+  [text] = @tab.texts(css(selector)) else panic("there should be just one {selector}")
+  text
+}
+
 pub fn Player.cups(self) -> List<Text> { @tab.texts(css(".cups")) }
 pub fn Player.hoses(self) -> List<Text> { @tab.texts(css(".hose")) }
-pub fn Player.message(self) -> Text { @tab.texts(css(".message"))[0] }
-pub fn Player.title(self) -> Text { @tab.texts(css("h2"))[0] }
-pub fn Player.par(self) -> Text { @tab.texts(css(".par dd"))[0] }
-pub fn Player.moves(self) -> Text { @tab.texts(css(".moves dd"))[0] }
+pub fn Player.message(self) -> Text { @only_text(".message") }
+pub fn Player.title(self) -> Text { @only_text("h2") }
+pub fn Player.par(self) -> Text { @only_text(".par dd") }
+pub fn Player.moves(self) -> Text { @only_text(".moves dd") }
+pub fn Player.win_card(self) -> List<Text> { @tab.texts(css(".win div")) }
+pub fn Player.stars_won(self) -> Int { @tab.count(css(".win .earned")) }
 
 // Each tank's cups and the count, as in "2, 8, 8, Moves 1".
 pub fn Player.standing(self) -> Text {
@@ -159,6 +187,6 @@ pub fn Player.standing(self) -> Text {
 
 // The canvas's color at some height in a tank, and some share of the way across it.
 pub fn Player.color_in(self, tank: Int, notches: F64, across: F64) -> TestColor {
-  rect = @layout.tanks[tank]
-  @tab.color_at(css("canvas"), rect.left + rect.width * across, @layout.y_at(tank, notches))
+  rect = @measured().tanks[tank]
+  @tab.color_at(css("canvas"), rect.left + rect.width * across, @measured().y_at(tank, notches))
 }

@@ -1,46 +1,39 @@
-import test_tabs { BrowserTab, css, open_blank_tab }
-import ./player { open_puzzle }
+import test_tabs { open_blank_tab }
+import ./player { Player, open_puzzle }
 
 with test_tabs
 
-fn open_with_scores(text: Str) -> BrowserTab {
+fn open_with_scores(text: Str) -> Player {
   tab = open_blank_tab()
   tab.store(:local, "scores", text)
   tab.visit("/")
   tab.set_frame_rate(1)
-  tab
-}
-
-// What Puzzles shows for jobs 1 to 6.
-fn stars_shown(tab: BrowserTab) -> List<Int> {
-  tab.click("Puzzles")
-  stars = List.filled_by(6, i => tab.count(css(".jobs .tile:nth-child({i + 1}) .earned")))
-  tab.click("Close")
-  stars
+  Player { tab }
 }
 
 test "one damaged score leaves the others showing, and they outlast the next win" {
   set_time_limit(120s)
-  tab = open_with_scores(`{"stars":{"job-1":3,"job-2":?,"job-3":2}}`.replace("?", each("7", `"x"`)))
-  expect stars_shown(tab) == [3, 0, 2, 0, 0, 0]
-  expect tab.address() == "/?puzzle=job-2"
+  score = each("7", `"x"`)
+  visitor = open_with_scores(`{"stars":{"job-1":3,"job-2":?,"job-3":2}}`.replace("?", score))
+  expect visitor.job_stars() == [3, 0, 2, 0, 0, 0]
+  expect visitor.tab.address() == "/?puzzle=job-2"
 
   player = open_puzzle("job-6")
   player.drag((2, 3), (0, 0), hose: 1)
   player.drag((2, 4), (2, 2))
   player.tab.reload()
-  expect stars_shown(player.tab) == [3, 0, 2, 0, 0, 3]
+  expect player.job_stars() == [3, 0, 2, 0, 0, 3]
 }
 
 test "a puzzle that's named twice is unsolved, and costs no other its stars" {
   set_time_limit(120s)
-  expect stars_shown(open_with_scores(`{"stars":{"job-1":3,"job-2":2,"job-2":1}}`))
+  expect open_with_scores(`{"stars":{"job-1":3,"job-2":2,"job-2":1}}`).job_stars()
     == [3, 0, 0, 0, 0, 0]
 
   player = open_puzzle("job-2")
   player.drag((0, 2), (0, 1))
   player.reload()
-  expect stars_shown(player.tab) == [3, 3, 0, 0, 0, 0]
+  expect player.job_stars() == [3, 3, 0, 0, 0, 0]
 }
 
 const not_scores: List<Text> = [
@@ -51,12 +44,12 @@ const not_scores: List<Text> = [
 test "whatever stands in a score's place, and wherever, that puzzle alone is unsolved" {
   set_time_limit(240s)
   damaged = each(0..3)
-  tab = open_with_scores(`{}`)
+  player = open_with_scores(`{}`)
   for value in not_scores {
     entries =
       List.filled_by(3, i => "\"job-{i + 1}\":" + if i == damaged { value } else { "{i + 1}" })
-    tab.store(:local, "scores", `{"stars":{` + entries.join(",") + "}}")
-    expect stars_shown(tab)
+    player.tab.store(:local, "scores", `{"stars":{` + entries.join(",") + "}}")
+    expect player.job_stars()
       == List.filled_by(6, i => if i < 3 and i != damaged { i + 1 } else { 0 })
   }
 }
@@ -64,11 +57,11 @@ test "whatever stands in a score's place, and wherever, that puzzle alone is uns
 test "text that isn't scores at all counts as none, and the next win sets it aside" {
   set_time_limit(120s)
   text = each(`{"stars":{"job-1":3,"job-2":3`, `{"stars":[3,3]}`, "[3]", "three")
-  tab = open_with_scores(text)
-  expect stars_shown(tab) == [0, 0, 0, 0, 0, 0]
-  for key in ["e", "up", "enter"] { tab.press(key) }
-  expect tab.stored(:local, "scores") == `{"stars":{"job-1":3}}`
-  expect tab.stored(:local, "scores.unread") == text
+  player = open_with_scores(text)
+  expect player.job_stars() == [0, 0, 0, 0, 0, 0]
+  player.press("e up enter")
+  expect player.tab.stored(:local, "scores") == `{"stars":{"job-1":3}}`
+  expect player.tab.stored(:local, "scores.unread") == text
 }
 
 // There are few names, so that they're often repeated, and the second has two spellings.

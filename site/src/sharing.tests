@@ -1,6 +1,6 @@
 // Built shops, as they open from their links.
-import test_tabs { css, open_tab }
-import ./player { open_puzzle }
+import test_tabs
+import ./player { open_address, open_puzzle }
 import ./rules/catalog { Choice }
 import ./rules/draft { Draft }
 import ./rules/helpers { dry, move_of }
@@ -22,8 +22,8 @@ test "a link gives the name, the shop and par with nothing saved, and its game i
   set_time_limit(120s)
   player = open_puzzle(par_five())
   tab = player.tab
-  expect tab.texts(css("h2")) == [odd_name] and tab.texts(css(".par dd")) == ["5"]
-  expect player.cups() == ["4 → 8", "1 → 2", "9 → 4"] and tab.texts(css(".hose")) == ["A0 dry B0"]
+  expect player.title() == odd_name and player.par() == "5"
+  expect player.cups() == ["4 → 8", "1 → 2", "9 → 4"] and player.hoses() == ["A0 dry B0"]
   expect tab.stored_keys(:local) == [] and player.my_shops() == []
   player.drag((1, 0), (2, 2))
   player.reload()
@@ -34,8 +34,9 @@ test "a link gives the name, the shop and par with nothing saved, and its game i
 
 test "any bad code opens what the bare address would, and says that the link was damaged" {
   set_time_limit(120s)
-  tab = open_tab("/")
-  expect tab.texts(css("h2")) == ["1. Opening time"] and not tab.is_visible(damaged)
+  player = open_address("/")
+  tab = player.tab
+  expect player.title() == "1. Opening time" and not tab.is_visible(damaged)
 
   empty_b = par_five().replace("430101", "430100")
   cut_off = "{par_five().cut_text("430101").0}430"
@@ -46,8 +47,8 @@ test "any bad code opens what the bare address would, and says that the link was
 
   tab.store(:local, "scores", `{"stars":{"job-1":3}}`)
   tab.visit("/?puzzle=nonsense")
-  expect tab.texts(css("h2")) == ["2. On the level"] and tab.is_visible(damaged)
-  for key in ["e", "escape"] { tab.press(key) }
+  expect player.title() == "2. On the level" and tab.is_visible(damaged)
+  player.press("e escape")
   expect not tab.is_visible(damaged)
 }
 
@@ -60,12 +61,12 @@ test "the same start and marks share a game and stars, but not with the job that
   open_puzzle(slow).drag((1, 1), (1, 3))
   expect open_puzzle("job-1").standing() == "2, 8, Moves 0"
   player = open_puzzle(turned)
-  expect player.standing() == "4, 6, Moves 1" and player.tab.texts(css(".hose")) == ["A2 dry B3"]
+  expect player.standing() == "4, 6, Moves 1" and player.hoses() == ["A2 dry B3"]
   player.drag((1, 3), (1, 2))
   expect player.tab.stored(:local, "scores") == `{"stars":{"shop-402002.531208-211-6.4":2}}`
 
   player.tab.visit("/?puzzle={slow}")
-  for key in ["e", "up", "enter"] { player.tab.press(key) }
+  player.press("e up enter")
   expect player.tab.stored(:local, "scores") == `{"stars":{"shop-402002.531208-211-6.4":3}}`
   player.settle()
   player.tab.click("Another shop")
@@ -79,5 +80,6 @@ test "the slowest shops open with their par" {
     ("shop-57-502000.512004.542015.512000.522005-20.1331.2243-2101.1041.33.1011-9.6.0.6.3", "4"),
     ("shop-57-502004.542012.512003.552012.542011-24-41.112.100.131.2-11.8.11.3.9", "5"),
   )
-  expect open_tab("/?puzzle={code}").texts(css("h2, .par dd")) == ["W", par]
+  player = open_address("/?puzzle={code}")
+  expect player.title() == "W" and player.par() == par
 }

@@ -120,26 +120,27 @@ fn too_small_windows(tab: BrowserTab) -> List<(Int, Int)> {
 
 test "the Workshop, a trial and a long name fit each small window, with a mouse or a touch screen" {
   set_time_limit(240s)
-  tab = open_blank_tab()
+  player = Player { tab: open_blank_tab() }
+  tab = player.tab
   if each(false, true) { tab.add_touch_screen() }
   tab.visit("/?puzzle=job-10")
   tab.set_frame_rate(1)
   for button in ["Puzzles", "Workshop", "E"] { tab.click(button) }
   tab.type("Cups", "9")
   tab.type("Height", "3")
-  expect tab.has_text(css(".message"), "at or above the rim") and too_small_windows(tab) == []
+  expect player.message().contains("at or above the rim") and too_small_windows(tab) == []
   for button in ["Undo", "Hoses"] { tab.click(button) }
   expect too_small_windows(tab) == []
 
   tab.click("Try it")
-  for key in ["e", "e", "up", "up", "up", "up", "enter"] { tab.press(key) }
+  player.press("e e up up up up enter")
   wait(5s)
   expect too_small_windows(tab) == []
   tab.click("Finish")
   tab.type("Name", "🐟".repeat(30))
   tab.set_storage_full(true)
   tab.press("enter")
-  expect tab.has_text(css(".message"), "keep the link") and too_small_windows(tab) == []
+  expect player.message().contains("keep the link") and too_small_windows(tab) == []
 }
 
 fn message_fits(tab: BrowserTab) -> Bool {
@@ -157,9 +158,9 @@ fn hold_longest_chain() -> Player {
 }
 
 test "a long chain's forecast can be read on a phone" {
-  tab = hold_longest_chain().tab
-  tab.resize(320, 568)
-  expect message_fits(tab) and tab.has_text(css(".message"), "E falls to 9")
+  player = hold_longest_chain()
+  player.tab.resize(320, 568)
+  expect message_fits(player.tab) and player.message().contains("E falls to 9")
 }
 
 fn open_longest_tip() -> Player {

@@ -1,5 +1,5 @@
 import test_tabs { BrowserTab, css, open_blank_tab, open_tab, wait }
-import ./player { Player, open_puzzle, press_button, tab_to }
+import ./player { Player, open_address, open_puzzle, press_button, tab_to }
 import ./rules/catalog { Choice }
 import ./rules/samples {
   finished, four_moves, job_draft, quick_shop, shop_with_a_dip, short_cut_shop,
@@ -23,17 +23,17 @@ fn make_quick() -> Player {
 
 // This runs tank B down to one notch, which is too shallow for a goldfish but not for tetras.
 fn hang_b1_again(player: Player) {
-  for key in ["e", "enter"] { player.tab.press(key) }
+  player.press("e enter")
   player.settle()
 }
 
 // What that move does in another browser, which has nothing saved.
 fn after_b1_at(link: Str, browser: Str) -> List<Text> {
-  tab = open_tab(link, browser: browser)
-  tab.set_frame_rate(10)
-  for key in ["e", "enter"] { tab.press(key) }
+  friend = open_address(link, browser: browser)
+  friend.tab.set_frame_rate(10)
+  friend.press("e enter")
   wait(5s)
-  tab.texts(css("h2, .cups"))
+  [friend.title()] + friend.cups()
 }
 
 // Every key in the browser, and what it holds.
@@ -243,8 +243,9 @@ test "a fish that the builder's moves would strand gets a higher par, and a soun
   list_shop(player.tab, short_cut_shop())
   player.swap("Steps", b, "tetras")
   expect player.par() == "5" and player.my_shops() == ["Steps 0"]
-  friend = open_tab(player.tab.address(), browser: "friend")
-  expect friend.texts(css("h2, .par dd, .cups")) == ["Steps", "5", "4 → 8", "1 → 2", "9 → 4"]
+  friend = open_address(player.tab.address(), browser: "friend")
+  expect friend.title() == "Steps" and friend.par() == "5"
+  expect friend.cups() == ["4 → 8", "1 → 2", "9 → 4"]
 }
 
 test "two tabs that swap the same entry keep each other's shops" {

@@ -72,7 +72,7 @@ test "a game comes back by the bare address, another spelling or Next job, and i
   player.pick_job(3)
   player.drag((2, 3), (2, 2))
   player.pick_job(2)
-  for key in ["e", "up", "enter"] { player.tab.press(key) }
+  player.press("e up enter")
   player.settle()
   player.tab.click("Next job")
   expect player.standing() == "9, 4, 6, Moves 1"
@@ -129,7 +129,7 @@ test "the 20 games that changed last are kept, and opening one isn't a change" {
 
   // An undo and a redo make the oldest game the newest.
   player.tab.visit("/?puzzle=small-2")
-  for key in ["z", "y"] { player.tab.press(key) }
+  player.press("z y")
   begin_small_shop(22)
   expect kept_seeds(player) == [2] + List.filled_by(19, i => i + 4)
 }
@@ -149,14 +149,14 @@ test "a game that's damaged, dropped or unsaved never crowds out a sound one" {
 
   tab.visit("/?puzzle=job-1")
   tab.set_storage_full(true)
-  for key in ["e", "up", "up", "enter"] { tab.press(key) }
+  player.press("e up up enter")
   expect player.moves() == "1" and kept_seeds(player) == sound_ones
   tab.set_storage_full(false)
 
   // Losing the order loses no game.
   tab.store(:local, "game-order", "damaged")
   tab.visit("/?puzzle=small-1")
-  for key in ["z", "y"] { tab.press(key) }
+  player.press("z y")
   expect kept_seeds(player) == sound_ones
   expect tab.stored(:local, "scores") == `{"stars":{"job-6":2}}`
 }

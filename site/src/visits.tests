@@ -1,6 +1,6 @@
 // Two tabs play, leave and come back at random, beside a plain model of README.md's rules.
 import random { Rng }
-import test_tabs { css }
+import test_tabs
 import ./player { Player, open_puzzle }
 import ./rules/catalog { Choice }
 import ./rules/flow
@@ -63,7 +63,7 @@ fn Visit.check(self) {
 
   cups = @shop().levels().map(level => "{level}").join(", ")
   expect @player.standing() == "{cups}, Moves {@steps[@at].size - 1}"
-  expect @player.tab.texts(css(".hose")) == hoses
+  expect @player.hoses() == hoses
   expect @player.tab.is_enabled("Undo") == (@at > 0)
   expect @player.tab.is_enabled("Redo") == (@at < @steps.size - 1)
 }

@@ -68,7 +68,7 @@ test "the draft begins as the puzzle's start, can be undone, and leaves the game
     expect player.cups() == ["6", in_b, "8"]
   }
 
-  for key in ["r", "h"] { tab.press(key) }
+  player.press("r h")
   tab.click("Leave")
   expect player.standing() == "2, 8, 8, Moves 1"
   player.reload()
@@ -110,7 +110,7 @@ test "an end is placed by dragging or by keys, and no water runs" {
   player.look_at(job_draft(1).shop)
   player.tab.click("Hoses")
   player.drag((1, 1), (1, 0))
-  for key in ["e", "e", "down", "enter"] { player.tab.press(key) }
+  player.press("e e down enter")
   expect player.hoses() == ["B0 dry A1"] and player.cups() == ["2", "8"]
   player.tab.press("z")
   expect player.hoses() == ["B0 dry A2"]
@@ -121,7 +121,7 @@ test "the arrows carry a held end, though one of the tabs had the focus" {
   player = open_puzzle("job-3")
   player.open_workshop()
   player.tab.click("Hoses")
-  for key in ["e", "left", "enter"] { player.tab.press(key) }
+  player.press("e left enter")
   expect player.hoses() == ["B3 dry A2"]
 }
 
@@ -176,7 +176,7 @@ test "the Workshop takes no notice of a game that's won or lost, which waits as 
   (screen, kept) = (player.tab.screen(), player.tab.stored(:local, "game/job-{number}"))
   player.open_workshop()
   player.tab.click("Try it")
-  for key in ["e", "up", "enter", "e", "down", "enter", "r", "z", "y"] { player.tab.press(key) }
+  player.press("e up enter e down enter r z y")
   expect player.tab.is_enabled("Undo") and player.message().starts_with("Make up to 5 moves.")
   expect not player.tab.is_visible(css(".win"))
   player.pick_job(number)
