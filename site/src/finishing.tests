@@ -1,4 +1,5 @@
 import test_tabs { css }
+import ./builder { expect_hazy_reef }
 import ./player { Place, Player, open_puzzle, press_button, tab_to }
 import ./rules/samples { job_draft }
 
@@ -67,11 +68,6 @@ test "a name that's too long is refused, and neither a held Enter nor Cancel end
 const no_fifth_move = "Refused! This trial allows only 4 moves. Finish, or undo one."
 
 fn type_hazy_reef(player: Player) { player.press("shift+h a z y space r e e f") }
-
-fn expect_hazy_reef(player: Player) {
-  expect player.title() == "Hazy reef" and player.par() == "4"
-  expect player.cups() == ["4 → 6", "3 → 7", "11 → 6", "10 → 8", "6 → 7"]
-}
 
 fn move_by_taps(player: Player, hose: Int, from: Place, to: Place) {
   for place in [from, to] {

@@ -1,36 +1,22 @@
 import test_tabs { css }
-import ./player { Player, open_address, open_puzzle }
-import ./rules/samples { job_draft, three_tanks }
+import ./builder { finish_chain, finish_job_1 }
+import ./player { open_address, open_puzzle }
+import ./rules/samples { three_tanks }
 
 with test_tabs
-
-// The player has to be on job 6.
-fn finish_chain(edit player: Player) {
-  player.open_workshop()
-  player.tab.click("Copy the open puzzle")
-  player.try_it(job_draft(6))
-  player.drag((2, 3), (0, 0), hose: 1)
-  player.finish_as("Chain")
-}
 
 test "a puzzle that's finished twice is listed once, and removing it leaves its link, stars and game" {
   set_time_limit(240s)
   var player = open_puzzle("job-1")
   tab = player.tab
-  player.open_workshop()
-  player.try_it(job_draft(1))
-  for (from, to) in [(1, 4), (4, 3), (3, 2)] { player.drag((1, from), (1, to)) }
-  player.finish_as("Slow")
+  finish_job_1(edit player, "Slow", [4, 3, 2])
   slow_link = tab.address()
   expect player.cups() == ["2 → 6", "8 → 4"] and player.par() == "1"
   expect player.my_shops() == ["Slow 0"] and tab.stored(:local, "scores") is none
   player.drag((1, 1), (1, 2))
   expect player.stars_won() == 3
 
-  player.open_workshop()
-  player.try_it(job_draft(1))
-  player.drag((1, 1), (1, 2))
-  player.finish_as("Quick")
+  finish_job_1(edit player, "Quick", [2])
   expect player.standing() == "2, 8, Moves 0" and player.my_shops() == ["Quick 3"]
 
   player.drag((1, 1), (1, 3))
@@ -49,10 +35,7 @@ test "finishing again moves a shop to the top, and neither that nor picking it c
   var player = open_puzzle("job-1")
   var links = List<Text>()
   for (name, notch) in [("First", 2), ("Second", 3), ("Again", 2)] {
-    player.open_workshop()
-    player.try_it(job_draft(1))
-    player.drag((1, 1), (1, notch))
-    player.finish_as(name)
+    finish_job_1(edit player, name, [notch])
     links.push(player.tab.address())
     if name == "First" { player.drag((1, 1), (1, 3)) }
   }
@@ -111,9 +94,7 @@ test "tabs keep each other's shops, and a damaged entry costs no other" {
 
   other.open_workshop()
   other.tab.click("Copy the open puzzle")
-  other.try_it(job_draft(1))
-  other.drag((1, 1), (1, 3))
-  other.finish_as("Half")
+  finish_job_1(edit other, "Half", [3])
   for player in [one, other] {
     player.reload()
     expect player.my_shops() == ["Half 0", "Chain 0"]

@@ -1,4 +1,5 @@
 import test_tabs { BrowserTab, css, open_blank_tab, open_tab, wait }
+import ./builder { expect_hazy_reef, finish_chain, finish_job_1 }
 import ./player { Player, open_address, open_puzzle, press_button, tab_to }
 import ./rules/catalog { Choice }
 import ./rules/samples {
@@ -14,10 +15,7 @@ const keep_the_link = "The fish is swapped. This browser won't save it, so keep 
 
 fn make_quick() -> Player {
   var player = open_puzzle("job-1")
-  player.open_workshop()
-  player.try_it(job_draft(1))
-  player.drag((1, 1), (1, 2))
-  player.finish_as("Quick")
+  finish_job_1(edit player, "Quick", [2])
   player
 }
 
@@ -119,16 +117,10 @@ test "a swap leaves a trial, comes first, and takes the place of the same puzzle
   player.open_workshop()
   tab.click("B")
   tab.type("Resident", "tetras")
-  player.try_it(job_draft(1))
-  player.drag((1, 1), (1, 2))
-  player.finish_as("Shoal")
+  finish_job_1(edit player, "Shoal", [2])
 
   player.pick_job(6)
-  player.open_workshop()
-  tab.click("Copy the open puzzle")
-  player.try_it(job_draft(6))
-  player.drag((2, 3), (0, 0), hose: 1)
-  player.finish_as("Chain")
+  finish_chain(edit player)
   expect player.my_shops() == ["Chain 0", "Shoal 0", "Quick 0"]
 
   player.open_workshop()
@@ -172,27 +164,26 @@ fn list_shop(tab: BrowserTab, built: BuiltShop, number: Int = 0) {
   tab.store(:local, "built/{shop.id()}", "\{\"code\":\"{shop.code()}\",\"number\":{number}}")
 }
 
-fn open_with(built: BuiltShop, width: Int, height: Int, has_touch: Bool) -> BrowserTab {
+fn open_with(built: BuiltShop, width: Int, height: Int, has_touch: Bool) -> Player {
   tab = open_blank_tab()
   if has_touch { tab.add_touch_screen() }
   list_shop(tab, built)
   tab.resize(width, height)
   tab.visit("/")
   tab.set_frame_rate(1)
-  tab
+  Player { tab }
 }
 
-fn expect_hazy_reef(tab: BrowserTab, tank_d: Str) {
-  expect tab.texts(css("h2, .par dd")) == ["Hazy reef", "4"]
-  expect tab.texts(css(".cups")) == ["4 → 6", "3 → 7", "11 → 6", "10 → 8", "6 → 7"]
+fn resident_in_link(tab: BrowserTab, tank: Size) -> Text {
   linked = Choice.from_code(tab.address().replace("/?puzzle=", "")) else panic("a damaged link")
-  expect linked.puzzle().start.tanks[3].resident.name == tank_d
+  linked.puzzle().start.tanks[tank].resident.name
 }
 
 // finishing.tests builds this shop by hand.
 test "the largest shop's fish is swapped by touch alone, and by keyboard alone, in a small window" {
   set_time_limit(240s)
-  tab = open_with(finished("Hazy reef", job_draft(12), four_moves), 320, 480, true)
+  player = open_with(finished("Hazy reef", job_draft(12), four_moves), 320, 480, true)
+  tab = player.tab
   for button in ["Puzzles", "Swap a fish in Hazy reef"] { tab.tap(button) }
   tab.type("Tank", "3")
   tab.type("New resident", "angelfish")
@@ -200,25 +191,27 @@ test "the largest shop's fish is swapped by touch alone, and by keyboard alone, 
   expect tab.is_visible("Refused! The angelfish would need 9 cups, and tank D's mark is 8.")
   tab.type("New resident", "goldfish")
   tab.tap("Swap")
-  expect_hazy_reef(tab, "goldfish")
+  expect_hazy_reef(player)
+  expect resident_in_link(tab, 3) == "goldfish"
 
   press_button(tab, "Puzzles")
   tab_to(tab, "Swap a fish in Hazy reef")
   tab.key_down("enter")
   for _ in 0..3 { tab.key_repeat("enter") }
   tab.key_up("enter")
-  for key in "down down down tab home down".words() { tab.press(key) }
+  player.press("down down down tab home down")
   press_button(tab, "Swap")
-  expect_hazy_reef(tab, "tetras")
+  expect_hazy_reef(player)
+  expect resident_in_link(tab, 3) == "tetras"
   tab.press("h")
-  expect tab.has_text(css(".message"), "Hint: move")
+  expect player.message().starts_with("Hint: move")
 }
 
 test "the button, the dialog and its longest refusal fit the smallest windows" {
   set_time_limit(240s)
   (width, height) = each((320, 480), (568, 320))
   name = "🐟".repeat(30)
-  tab = open_with(shop_with_a_dip().renamed(name), width, height, each(false, true))
+  tab = open_with(shop_with_a_dip().renamed(name), width, height, each(false, true)).tab
   tab.click("Puzzles")
   expect not tab.overflows_horizontally(css(".picker"))
   tab.click("Swap a fish in {name}")

@@ -13,6 +13,11 @@ pub fn tank_on(
   Tank.of(shelf, height, width, resident, cups) else panic("no tank can hold that")
 }
 
+// Three narrow tanks like a flight of stairs, with these cups.
+pub fn three_shelves(top: Int, middle: Int, bottom: Int) -> List<Tank> {
+  [tank_on(6, top), tank_on(3, middle, height: 3), tank_on(0, bottom, height: 3)]
+}
+
 // Each end is a tank and a notch.
 pub fn filled(first: (Size, Notches), second: (Size, Notches)) -> Hose {
   Hose { ..dry(first, second), is_filled: true }

@@ -1,10 +1,6 @@
 import ./flow
-import ./helpers { dry, move_of, tank_on }
+import ./helpers { dry, move_of, three_shelves }
 import ./samples { random_attempt }
-
-fn three_shelves(top: Int, middle: Int, bottom: Int) -> List<Tank> {
-  [tank_on(6, top), tank_on(3, middle, height: 3), tank_on(0, bottom, height: 3)]
-}
 
 test "a last move has to join the tanks that are off their marks, and dip deep enough" {
   shop = Shop(three_shelves(5, 0, 0), [dry((0, 5), (1, 0))])

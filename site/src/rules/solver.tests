@@ -1,8 +1,4 @@
-import ./helpers { dry, move_of, tank_on }
-
-fn three_shelves(top: Int, middle: Int, bottom: Int) -> List<Tank> {
-  [tank_on(6, top), tank_on(3, middle, height: 3), tank_on(0, bottom, height: 3)]
-}
+import ./helpers { dry, move_of, three_shelves }
 
 fn start() -> Shop { Shop(three_shelves(5, 0, 0), [dry((0, 5), (1, 0))]) }
 
