@@ -1,7 +1,59 @@
-import test_tabs { open_blank_tab }
+import test_tabs { css, open_blank_tab }
 import ./player { Player, open_puzzle }
 
 with test_tabs
+
+test "three moves over par earn one star, which a better try replaces, even with a hint and an undo" {
+  set_time_limit(120s)
+  player = open_puzzle("job-1")
+  player.drag((1, 1), (1, 4))
+  player.drag((0, 2), (0, 1))
+  player.drag((1, 4), (1, 3))
+  player.drag((1, 3), (1, 2))
+  expect player.win_card() == ["Solved in 4 moves It can be done in 1."]
+  expect player.tab.stored(:local, "scores") == `{"stars":{"job-1":1}}`
+
+  player.tab.click("Restart")
+  player.drag((1, 1), (1, 3))
+  player.tab.click("Undo")
+  player.tab.click("Hint")
+  player.drag((1, 1), (1, 2))
+  expect player.tab.stored(:local, "scores") == `{"stars":{"job-1":3}}`
+}
+
+test "the best score is kept, and a later visit opens the first unsolved job" {
+  player = open_puzzle("job-1")
+  expect player.job_stars()[0] == 0
+  player.drag((1, 1), (1, 2))
+  player.tab.click("Restart")
+  player.drag((1, 1), (1, 3))
+  player.drag((1, 3), (1, 2))
+  player.tab.visit("/")
+  expect player.title() == "2. On the level"
+  expect player.job_stars()[0] == 3
+}
+
+test "two tabs keep each other's scores" {
+  set_time_limit(120s)
+  (one, other) = (open_puzzle("job-1"), open_puzzle("job-2"))
+  for key in ["e", "up", "enter"] {
+    one.tab.press(key)
+    other.tab.press(key)
+  }
+
+  expect one.tab.stored(:local, "scores") == `{"stars":{"job-1":3,"job-2":3}}`
+}
+
+test "a full browser says that it couldn't save, and the next save keeps those stars too" {
+  player = open_puzzle("job-1")
+  player.tab.set_storage_full(true)
+  player.drag((1, 1), (1, 2))
+  expect player.tab.has_text(css("body"), "couldn't be saved")
+  player.tab.set_storage_full(false)
+  player.tab.click("Next job")
+  player.press("e up enter")
+  expect player.tab.stored(:local, "scores") == `{"stars":{"job-1":3,"job-2":3}}`
+}
 
 fn open_with_scores(text: Str) -> Player {
   tab = open_blank_tab()
@@ -9,6 +61,10 @@ fn open_with_scores(text: Str) -> Player {
   tab.visit("/")
   tab.set_frame_rate(1)
   Player { tab }
+}
+
+test "a puzzle whose score isn't 1, 2 or 3 is unsolved" {
+  expect open_with_scores(`{"stars":{"job-1":7}}`).job_stars()[0] == 0
 }
 
 test "one damaged score leaves the others showing, and they outlast the next win" {
