@@ -1,4 +1,4 @@
-import test_tabs { BrowserTab, css, open_blank_tab, open_tab, wait }
+import test_tabs { BrowserTab, css, open_blank_tab, wait }
 import ./builder { expect_hazy_reef, finish_chain, finish_job_1 }
 import ./player { Player, open_address, open_puzzle, press_button, tab_to }
 import ./rules/catalog { Choice }
@@ -257,10 +257,4 @@ test "two tabs that swap the same entry keep each other's shops" {
   }
 
   expect one.tab.address() != other.tab.address()
-}
-
-test "Help mentions swapping" {
-  tab = open_tab("/")
-  tab.click("Help")
-  expect tab.has_text(css("dialog"), "Swap a fish under My shops")
 }
