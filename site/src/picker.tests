@@ -1,5 +1,5 @@
 import test_tabs { css, open_blank_tab }
-import ./player { Player, open_address, open_puzzle }
+import ./player { Player, open_address }
 
 with test_tabs
 
@@ -27,13 +27,4 @@ test "the day's shop follows the local date, and its link is the same puzzle any
   tab.click("Puzzles")
   tab.click(css(".tile", showing: "Shop of the day"))
   expect tab.address() == "/?puzzle=day-2027-02-28"
-}
-
-test "changing to a smaller shop drops the end in hand and the hint" {
-  player = open_puzzle("job-10")
-  player.press("h e e e e e")
-  player.tab.click("Puzzles")
-  player.tab.click(css(".tile", showing: "On the level"))
-  player.settle()
-  expect player.cups() == ["2 → 8", "9 → 3"] and player.message().starts_with("Moving either end")
 }

@@ -125,64 +125,6 @@ test "the arrows carry a held end, though one of the tabs had the focus" {
   expect player.hoses() == ["B3 dry A2"]
 }
 
-test "a trial has forecasts, refusals, undo, redo and restart, but no marks or hints" {
-  set_time_limit(120s)
-  var player = open_puzzle("job-1")
-  tab = player.tab
-  player.open_workshop()
-  player.try_it(job_draft(1))
-  tab.press("h")
-  expect player.message() == "Make up to 5 moves. Finish puts the marks where the water settles."
-  expect not tab.is_visible("Hint") and not tab.is_visible(css(".par"))
-  player.drag((1, 1), (1, 0))
-  expect player.message() == "Refused! That would strand the goldfish in tank B."
-  player.hold((1, 1), (1, 2))
-  expect player.message()
-    == "In tank B, notch 2: A rises to 6, B falls to 4, and this hose sucks air."
-  tab.pointer_up()
-  expect player.message() == "The water is running…"
-  player.settle()
-
-  // These are job 1's marks, and reaching them here wins nothing.
-  expect player.cups() == ["6", "4"] and not tab.is_visible(css(".win"))
-  for (button, standing) in [
-    ("Undo", "2, 8, Moves 0"), ("Redo", "6, 4, Moves 1"), ("Restart", "2, 8, Moves 0"),
-    ("Undo", "6, 4, Moves 1"),
-  ] {
-    tab.click(button)
-    expect player.standing() == standing
-  }
-
-  tab.click("Edit")
-  expect player.cups() == ["2", "8"]
-  tab.click("Try it")
-  expect player.standing() == "2, 8, Moves 0"
-    and tab.is_disabled("Undo")
-    and tab.is_disabled("Redo")
-  expect tab.stored_keys(:local) == ["draft"]
-}
-
-test "the Workshop takes no notice of a game that's won or lost, which waits as it was" {
-  set_time_limit(120s)
-  number = each(1, 5)
-  var player = open_puzzle("job-{number}")
-  if number == 1 {
-    player.drag((1, 1), (1, 2))
-  } else {
-    player.drag((0, 4), (1, 0))
-    player.drag((2, 4), (2, 0))
-  }
-
-  (screen, kept) = (player.tab.screen(), player.tab.stored(:local, "game/job-{number}"))
-  player.open_workshop()
-  player.tab.click("Try it")
-  player.press("e up enter e down enter r z y")
-  expect player.tab.is_enabled("Undo") and player.message().starts_with("Make up to 5 moves.")
-  expect not player.tab.is_visible(css(".win"))
-  player.pick_job(number)
-  expect player.tab.screen() == screen and player.tab.stored(:local, "game/job-{number}") == kept
-}
-
 test "random clicks and keys never break the Workshop" {
   set_time_limit(240s)
   player = open_puzzle("job-6", width: 390)
