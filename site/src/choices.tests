@@ -30,3 +30,17 @@ test "a link gives the same small, large or daily shop in a browser" {
   expect player.cups() == ["9 → 6", "5 → 6", "3 → 9", "7 → 3"]
   expect player.hoses() == ["A0 dry B1", "A3 dry B0"]
 }
+
+// The tests' clock starts on 1 March.
+test "once every job has a star, the bare address or a damaged link opens the shop of the day" {
+  set_time_limit(120s)
+  player = open_address("/")
+  stars = List.filled_by(12, i => "\"job-{i + 1}\":1").join(",")
+  player.tab.store(:local, "scores", `{"stars":{` + stars + "}}")
+  player.tab.visit("/")
+  expect player.title() == "Shop of the day, 2027-03-01"
+  expect player.message() == "Bring every tank to its yellow mark."
+  player.tab.visit("/?puzzle=job-13")
+  expect player.title() == "Shop of the day, 2027-03-01"
+  expect player.message() == "That link was damaged, so here's another puzzle."
+}

@@ -67,6 +67,15 @@ test "a second finger doesn't disturb a drag" {
   expect player.cups() == ["4 → 6", "6 → 4"]
 }
 
+test "a drag goes on with the other end if E changes ends midway" {
+  player = open_puzzle("job-1")
+  player.hold((1, 1), (1, 3))
+  player.press("e down")
+  player.tab.pointer_up()
+  player.settle()
+  expect not player.is_holding() and player.message().starts_with("Refused!")
+}
+
 test "a solved shop is left alone" {
   player = open_puzzle("job-1")
   player.drag((1, 1), (1, 2))

@@ -177,6 +177,7 @@ pub fn Player.message(self) -> Text { @only_text(".message") }
 pub fn Player.title(self) -> Text { @only_text("h2") }
 pub fn Player.par(self) -> Text { @only_text(".par dd") }
 pub fn Player.moves(self) -> Text { @only_text(".moves dd") }
+pub fn Player.is_holding(self) -> Bool { @tab.is_visible(css("canvas.holding")) }
 pub fn Player.win_card(self) -> List<Text> { @tab.texts(css(".win div")) }
 pub fn Player.stars_won(self) -> Int { @tab.count(css(".win .earned")) }
 

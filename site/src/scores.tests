@@ -120,6 +120,26 @@ test "text that isn't scores at all counts as none, and the next win sets it asi
   expect player.tab.stored(:local, "scores.unread") == text
 }
 
+test "an unknown field costs no stars" {
+  set_time_limit(120s)
+  expect open_with_scores(`{"stars":{"job-2":2},"more":1}`).job_stars() == [0, 2, 0, 0, 0, 0]
+  player = open_puzzle("job-1")
+  player.drag((1, 1), (1, 2))
+  player.reload()
+  expect player.job_stars() == [3, 2, 0, 0, 0, 0]
+}
+
+test "missing stars and null ones both count as none, and a win sets only the null aside" {
+  set_time_limit(120s)
+  (text, is_set_aside) = each((`{}`, false), (`{"stars":null}`, true))
+  player = open_with_scores(text)
+  expect player.job_stars() == [0, 0, 0, 0, 0, 0]
+  player.press("e up enter")
+  expect player.tab.stored(:local, "scores") == `{"stars":{"job-1":3}}`
+  unread = player.tab.stored(:local, "scores.unread")
+  expect if is_set_aside { unread == text } else { unread is none }
+}
+
 // There are few names, so that they're often repeated, and the second has two spellings.
 table SavedName | spelling: Str      | id: Str {
   first         | `"job-1"`          | "job-1"

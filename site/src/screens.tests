@@ -32,3 +32,42 @@ test "the Workshop takes no notice of a game that's won or lost, which waits as 
   player.pick_job(number)
   expect player.tab.screen() == screen and player.tab.stored(:local, "game/job-{number}") == kept
 }
+
+test "picking the open puzzle keeps a held end and a hint, and the Workshop drops both" {
+  set_time_limit(120s)
+  var player = open_puzzle("job-3")
+  tip = player.message()
+  player.tab.click("Hint")
+  player.press("e down")
+  player.pick_job(3)
+  expect player.is_holding() and player.message().starts_with("In tank C, notch 2:")
+  player.press("escape")
+  expect player.message() == "Hint: move the orange end in tank C to tank C, notch 2."
+
+  player.press("e")
+  player.open_workshop()
+  player.tab.click("Leave")
+  expect not player.is_holding() and player.message() == tip
+  expect player.standing() == "2, 4, 13, Moves 0"
+}
+
+test "each button of the Workshop and a trial puts back a held end" {
+  set_time_limit(120s)
+  player = open_puzzle("job-3")
+  player.open_workshop()
+  building = "Set up each tank, and drag the hose ends to where they start."
+  placing = "In tank C, notch 2: this end starts here, and no water runs."
+  running = "In tank C, notch 2: A rises to 9, C falls to 6, and this hose sucks air."
+  for (before, button, after) in [
+    (placing, "Copy the open puzzle", building),
+    (placing, "Try it", "Make up to 5 moves. Finish puts the marks where the water settles."),
+    (running, "Finish", "Refused! Every tank has its starting cups. Run some water first."),
+    (running, "Edit", building),
+  ] {
+    player.press("e down")
+    expect player.is_holding() and player.message() == before
+    player.tab.click(button)
+    expect not player.is_holding() and player.message() == after
+    expect player.cups() == ["2", "4", "13"]
+  }
+}

@@ -11,6 +11,31 @@ fn fields(player: Player) -> Text {
     .join(" ")
 }
 
+test "the fields offer what the limits allow, and the chosen tank follows Undo and Redo" {
+  set_time_limit(120s)
+  player = open_puzzle("job-1")
+  player.open_workshop()
+  offered =
+    List.filled_by(5, i => player.tab.texts(css("label:nth-child({i + 1}) option")).join(" "))
+  expect offered == [
+    "0 1 2 3 4 5 6",
+    "3 4 5",
+    "1 2 3",
+    "0 1 2 3 4 5 6 7 8 9 10 11 12 13 14 15",
+    "snail tetras goldfish angelfish",
+  ]
+
+  for (button, tank, values) in [
+    ("Add a tank", "C", "0 4 medium 0 snail"),
+    ("Undo", "B", "3 5 medium 8 goldfish"),
+    ("Redo", "C", "0 4 medium 0 snail"),
+  ] {
+    player.tab.click(button)
+    expect player.tab.texts(css("[aria-selected=true], .chosen b")) == [tank, tank]
+    expect fields(player) == values
+  }
+}
+
 test "an edit is refused with its reason, and changes nothing" {
   set_time_limit(120s)
   var player = open_puzzle("job-6")
