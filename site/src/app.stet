@@ -2,6 +2,7 @@
 import browser
 import icons { Icon }
 import widgets/toasts
+import ./address
 import ./commands
 import ./counter { Counter }
 import ./hand
@@ -47,16 +48,6 @@ fn come_back() {
   play.start(play.choice)
 }
 
-action share() {
-  skip if running
-
-  if await Clipboard.write("{window.origin}{window.location.pathname}{play.link}") {
-    toasts.show("A link to this puzzle was copied.", kind: :success)
-  } else {
-    toasts.show("This browser wouldn't copy the link. The address bar has it.")
-  }
-}
-
 view Page() {
   <main class="dark" class.building={play.mode is :building} on.keydown={commands.press(event)}>
     <Header/>
@@ -90,7 +81,7 @@ view Header() {
         <Icon name={icons.layout_grid}/>"Puzzles"
       </button>
       match play.mode {
-        :playing => <button class="ghost" on.click={share()}>
+        :playing => <button class="ghost" on.click={address.share()}>
           <Icon name={icons.link}/>"Share"
         </button>
         :building => <button class="ghost" on.click={leave_workshop()}>

@@ -1,11 +1,12 @@
 // The dialog for choosing a puzzle, and the card that follows a solved one.
 import icons { Icon }
 import widgets/dialog
+import ./choices
 import ./hand
 import ./my_shops
 import ./play
 import ./rules/built { BuiltShop }
-import ./rules/catalog { Choice, ShopSize, job_count, max_seed }
+import ./rules/catalog { Choice, ShopSize, job_count }
 import ./scores
 import ./swapping { SwapDialog }
 import ./words
@@ -41,10 +42,8 @@ fn open_swapped(earlier: BuiltShop, swapped: BuiltShop) {
   play.announce(words.swap_done(my_shops.replace_with(:built(earlier), :built(swapped))))
 }
 
-fn random_shop(size: ShopSize) -> Choice { :random(size, Random.below(max_seed + 1)) }
-
 pub view Picker(on.close) {
-  var daily = play.shop_of_the_day()
+  var daily = choices.shop_of_the_day()
   var swapping_in: BuiltShop? = none
 
   fn choose(choice: Choice) {
@@ -66,7 +65,7 @@ pub view Picker(on.close) {
         <button
           class="plain tile"
           aria-label="{size.label} random shop"
-          on.click={choose(random_shop(size))}
+          on.click={choose(choices.random_shop(size))}
         >
           "{size.label}, at random"
           <small>"{size.recipe.tanks} tanks, {size.recipe.hoses.with_noun("hose", "hoses")}"</small>
@@ -158,16 +157,8 @@ pub view WinCard() {
         if moves == par { "It can't be done in fewer." } else { "It can be done in {par}." }
       </p>
     </div>
-    <button class="primary" autofocus on.click={start(next_choice())}>
+    <button class="primary" autofocus on.click={start(choices.after(play.choice))}>
       if play.choice.next_job() is none { "Another shop" } else { "Next job" }
     </button>
   </section>
-}
-
-fn next_choice() -> Choice {
-  match play.choice {
-    :job(_) => play.choice.next_job() else random_shop(:large)
-    :daily(_) | :built(_) => random_shop(:medium)
-    :random(size, _) => random_shop(size)
-  }
 }

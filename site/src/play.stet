@@ -1,6 +1,5 @@
 // The puzzle that's open, and what's on the shelves: its game, or the Workshop's draft or trial.
-import locale
-import router
+import ./choices
 import ./drafts
 import ./my_shops
 import ./rules/built { BuiltShop }
@@ -18,7 +17,7 @@ import ./words { Message }
 
 const milliseconds_per_beat = 300.0
 
-pub var choice = opening_choice()
+pub var choice = choices.opening()
 pub var game = unfinished.open(@choice)
 
 // The game waits as it is while the Workshop is open.
@@ -30,7 +29,7 @@ pub var mode = Mode.playing
 pub var refusal: Refusal? = none
 
 // Something to say in place of the usual message, until the player next does anything.
-pub var notice = opening_notice()
+pub var notice: Message? = if choices.is_link_damaged() { words.damaged_link } else { none }
 
 pub type Hint = move(Move) | go_back
 
@@ -58,20 +57,6 @@ pub live suggested: Move? = match @hint {
   some(:move(move)) => move
   _ if @mode is :playing and @choice == :job(1) and @game.now.moves == 0 => @game.hint()
   else => none
-}
-
-fn opening_choice() -> Choice {
-  linked = Choice.from_code(router.query("puzzle") else "")
-  linked else scores.first_unsolved_job() else shop_of_the_day()
-}
-
-fn opening_notice() -> Message? {
-  if Choice.from_code(try router.query("puzzle")) is not none { return none }
-  Message { text: "That link was damaged, so here's another puzzle.", tone: :bad }
-}
-
-pub fn shop_of_the_day() -> Choice {
-  :daily(locale.local_date(Clock.now()) else panic("the clock has no date"))
 }
 
 pub fn start(next: Choice) {
@@ -133,16 +118,6 @@ pub fn announce(message: Message) { @notice = message }
 pub fn refuse(reason: Str) {
   @notice = Message { text: "Refused! {reason}", tone: :bad }
   sound.refuse()
-}
-
-pub live link: Href = "?puzzle={@choice.code()}"
-
-// The address always names the puzzle, so that it can be reloaded or sent to a friend. Back and
-// Forward can bring up one that names another.
-task name_puzzle_in_address {
-  restart on @choice, router.query("puzzle")
-
-  router.replace(@link)
 }
 
 pub fn ask_for_hint() {

@@ -12,6 +12,11 @@ pub type Tone = plain | good | bad
 
 pub data Message { text: Text, tone: Tone = :plain }
 
+pub const damaged_link = Message {
+  text: "That link was damaged, so here's another puzzle.",
+  tone: :bad,
+}
+
 pub fn tank_name(index: Int) -> Text { ["A", "B", "C", "D", "E"][index] }
 
 // The end of a sentence such as "That would…".
