@@ -2,6 +2,7 @@
 import icons { Icon }
 import ./commands { Command }
 import ./drafts
+import ./effects
 import ./finishing { FinishButton }
 import ./hand
 import ./play
@@ -27,11 +28,8 @@ fn current_message() -> Message {
     return Message { text: "Dip it in a tank, or let go here to put it back." }
   }
 
-  if play.notice is some(notice) { return notice }
-  if play.playback is not none { return Message { text: "The water is running…" } }
-  if play.refusal is some(refusal) {
-    return Message { text: "Refused! That would {words.harm(refusal, play.shop)}.", tone: :bad }
-  }
+  if effects.notice is some(notice) { return notice }
+  if effects.playback is not none { return Message { text: "The water is running…" } }
 
   match play.mode {
     :playing => game_message()

@@ -1,5 +1,6 @@
 // The button that ends a trial, and the dialog that asks for the shop's name.
 import widgets/dialog
+import ./effects
 import ./hand
 import ./play
 import ./rules/built { BuiltShop, max_name_length, name_from }
@@ -13,7 +14,7 @@ pub view FinishButton(attempt: Attempt) {
     if attempt.has_moved_water() {
       @is_naming = true
     } else {
-      play.refuse("Every tank has its starting cups. Run some water first.")
+      effects.refuse("Every tank has its starting cups. Run some water first.")
     }
   }
 

@@ -1,6 +1,7 @@
 // The hose end that the player is holding. Nothing in the shop changes until it's let go.
 //
 // An end can be dragged, picked up with one tap and hung with a second, or moved by keys.
+import ./effects
 import ./play
 import ./rules/flow { Forecast }
 import ./rules/hose { Spot, opposite }
@@ -40,7 +41,7 @@ fn forecast_of(aimed: Move) -> Forecast? {
 
 pub fn pick_up(end: End) {
   if play.is_solved { return }
-  play.clear_effects()
+  effects.clear()
   @grip = Grip { end, aim: :spot(play.shop.spot(end)) }
 }
 

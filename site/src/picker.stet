@@ -2,6 +2,7 @@
 import icons { Icon }
 import widgets/dialog
 import ./choices
+import ./effects
 import ./hand
 import ./my_shops
 import ./play
@@ -39,7 +40,7 @@ fn open_swapped(earlier: BuiltShop, swapped: BuiltShop) {
   // If that puzzle is open already, a held end would hide the notice.
   hand.put_back()
   pick(:built(swapped))
-  play.announce(words.swap_done(my_shops.replace_with(:built(earlier), :built(swapped))))
+  effects.announce(words.swap_done(my_shops.replace_with(:built(earlier), :built(swapped))))
 }
 
 pub view Picker(on.close) {

@@ -1,21 +1,19 @@
 // The puzzle that's open, and what's on the shelves: its game, or the Workshop's draft or trial.
 import ./choices
 import ./drafts
+import ./effects
 import ./my_shops
 import ./rules/built { BuiltShop }
 import ./rules/catalog { Choice }
 import ./rules/draft { Draft, Edit }
 import ./rules/game { Game }
-import ./rules/playback { Playback }
-import ./rules/shop { Move, Refusal, Shop }
+import ./rules/shop { Move }
 import ./rules/tank { Tank }
 import ./rules/trial { Trial }
 import ./scores
 import ./sound
 import ./unfinished
-import ./words { Message }
-
-const milliseconds_per_beat = 300.0
+import ./words
 
 pub var choice = choices.opening()
 pub var game = unfinished.open(@choice)
@@ -25,19 +23,10 @@ pub type Mode = playing | building | trying(Trial)
 
 pub var mode = Mode.playing
 
-// Why the last move that was tried didn't happen.
-pub var refusal: Refusal? = none
-
-// Something to say in place of the usual message, until the player next does anything.
-pub var notice: Message? = if choices.is_link_damaged() { words.damaged_link } else { none }
-
 pub type Hint = move(Move) | go_back
 
 // The hint that was asked for, which stays until the shop changes.
 pub var hint: Hint? = none
-
-// A move takes effect at once, and the picture then catches up.
-pub var playback: Playback? = none
 
 pub live shop = match @mode {
   :playing => @game.now.shop
@@ -46,11 +35,11 @@ pub live shop = match @mode {
 }
 
 pub live marks: List<Tank>? = if @mode is :playing { @game.puzzle.marks } else { none }
-pub live shown = @playback?.before else @shop
+pub live shown = effects.playback?.before else @shop
 pub live is_solved = @mode is :playing and @game.is_solved()
 
 // A trial's water doesn't count, or a game that was won before it would be cheered again.
-pub live is_won = @game.is_solved() and (@playback is none or @mode is not :playing)
+pub live is_won = @game.is_solved() and (effects.playback is none or @mode is not :playing)
 
 // The move that the picture points out. The first job's is shown without being asked for.
 pub live suggested: Move? = match @hint {
@@ -86,21 +75,19 @@ pub fn build() {
 }
 
 pub fn copy_to_draft() {
-  clear_effects()
+  effects.clear()
   drafts.step_to(Draft.copy_of(@game.puzzle.start))
 }
 
 pub fn edit_draft(change: Edit) {
-  clear_effects()
-  next = drafts.draft().after(change) catch flaw {
-    return refuse("That would {words.flaw_harm(flaw)}.")
-  }
+  effects.clear()
+  next = drafts.draft().after(change) catch flaw { return effects.refuse(words.why_no_edit(flaw)) }
 
   drafts.step_to(next)
 }
 
 pub fn try_draft() {
-  clear_effects()
+  effects.clear()
   @mode = :trying(Trial(drafts.draft()))
 }
 
@@ -110,28 +97,21 @@ pub fn finish(built: BuiltShop) {
 
   start(:built(built))
   is_saved = my_shops.add(@choice)
-  @notice = words.finished(built.attempt.moves.size, @game.puzzle.par(), is_saved)
-}
-
-pub fn announce(message: Message) { @notice = message }
-
-pub fn refuse(reason: Str) {
-  @notice = Message { text: "Refused! {reason}", tone: :bad }
-  sound.refuse()
+  effects.announce(words.finished(built.attempt.moves.size, @game.puzzle.par(), is_saved))
 }
 
 pub fn ask_for_hint() {
   // A search can take a second, so there's just one for each hint, however often it's asked for.
   claim Game.hint.calls.size == if old @hint is none { 1 } else { 0 }
 
-  clear_effects()
+  effects.clear()
   if @hint is not none { return }
   @hint = if @game.hint() is some(move) { :move(move) } else { :go_back }
 }
 
 pub fn make(move: Move) {
   sound.wake()
-  clear_effects()
+  effects.clear()
   match @mode {
     :playing => make_in_game(move)
     :building => edit_draft(:hang(move))
@@ -143,15 +123,11 @@ fn make_in_game(move: Move) {
   proved require @mode is :playing
 
   before = @shop
-  is_counted = @game.play(move) catch reason {
-    @refusal = reason
-    sound.refuse()
-    return
-  }
+  is_counted = @game.play(move) catch reason { return effects.refuse_move(reason, before) }
 
   if not is_counted { return }
   @hint = none
-  @playback = Playback.of(before, move)
+  effects.play_back(before, move)
   unfinished.keep(@choice, @game)
   if @game.is_solved() { scores.record(@choice, @game.stars()) }
 }
@@ -159,45 +135,12 @@ fn make_in_game(move: Move) {
 fn make_in_trial(take trial: Trial, move: Move) {
   match trial.play(move) {
     :counted => {
-      @playback = Playback.of(@shop, move)
+      effects.play_back(@shop, move)
       @mode = :trying(trial)
     }
     :unchanged => {}
-    :refused(reason) => {
-      @refusal = reason
-      sound.refuse()
-    }
-    :out_of_moves => refuse(words.no_moves_left(trial))
-  }
-}
-
-task run_water {
-  run while @playback is not none
-
-  var last_frame = await Window.next_frame()
-  loop {
-    now = await Window.next_frame()
-    advance((now - last_frame) / milliseconds_per_beat)
-    last_frame = now
-  }
-}
-
-fn advance(beats: F64) {
-  before = @shown
-  if edit @playback is some(running) {
-    if not running.advance(beats) { @playback = none }
-  }
-
-  sound_changes(before, @shown)
-}
-
-fn sound_changes(before: Shop, after: Shop) {
-  for i, tank in after.tanks {
-    if tank.cups > before.tanks[i].cups { sound.drip(tank.cups) }
-  }
-
-  for i, hose in after.hoses {
-    if before.hoses[i].is_filled and not hose.is_filled { sound.gurgle() }
+    :refused(reason) => effects.refuse_move(reason, @shop)
+    :out_of_moves => effects.refuse(words.no_moves_left(trial))
   }
 }
 
@@ -253,13 +196,6 @@ fn keep_game() {
 }
 
 fn leave_position() {
-  clear_effects()
+  effects.clear()
   @hint = none
-}
-
-// Ends whatever is still showing from the last move.
-pub fn clear_effects() {
-  @refusal = none
-  @notice = none
-  @playback = none
 }

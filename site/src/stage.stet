@@ -1,5 +1,6 @@
 // The canvas, and the labels that hang on its shelves.
 import browser
+import ./effects
 import ./hand
 import ./play
 import ./rules/shop { End }
@@ -86,10 +87,10 @@ fn picture_at(seconds: F64, mouths: Map<End, Point>) -> Picture {
   Picture {
     layout: @layout,
     shop: play.shown,
-    playback: play.playback,
+    playback: effects.playback,
     held: hand.grip?.end,
     suggested: play.suggested,
-    forecast: if play.refusal is some(refusal) { :refused(refusal) } else { hand.forecast },
+    forecast: if effects.alarm is some(refusal) { :refused(refusal) } else { hand.forecast },
     marks: play.marks,
     mouths,
     seconds,

@@ -12,7 +12,7 @@ pub view SwapDialog(shop: BuiltShop, on.swap: BuiltShop, on.close) {
   fn submit() {
     if shop.attempt.start.shop.tanks[@asked.tank].resident == @asked.resident { return on.close() }
     next = swapped(shop, @asked) catch obstacle {
-      @refusal = words.swap_refusal(shop, @asked, obstacle)
+      @refusal = words.refused(words.why_no_swap(shop, @asked, obstacle))
       return
     }
 

@@ -19,8 +19,13 @@ pub const damaged_link = Message {
 
 pub fn tank_name(index: Int) -> Text { ["A", "B", "C", "D", "E"][index] }
 
+pub fn refused(reason: Str) -> Text { "Refused! {reason}" }
+
+pub fn why_no_move(refusal: Refusal, shop: Shop) -> Text { "That would {harm(refusal, shop)}." }
+pub fn why_no_edit(flaw: Flaw) -> Text { "That would {flaw_harm(flaw)}." }
+
 // The end of a sentence such as "That would…".
-pub fn harm(refusal: Refusal, shop: Shop) -> Text {
+fn harm(refusal: Refusal, shop: Shop) -> Text {
   match refusal {
     :strands(tank) => "strand the {shop.tanks[tank].resident.name} in tank {tank_name(tank)}"
     :overflows(tank) => "make tank {tank_name(tank)} overflow"
@@ -30,7 +35,7 @@ pub fn harm(refusal: Refusal, shop: Shop) -> Text {
 }
 
 // The same for an edit of the draft.
-pub fn flaw_harm(flaw: Flaw) -> Text {
+fn flaw_harm(flaw: Flaw) -> Text {
   match flaw {
     :tank_count => "break the limit of 2 to 5 tanks"
     :hose_count => "break the limit of 1 to 3 hoses"
@@ -104,16 +109,16 @@ fn with_link_advice(news: Str, is_saved: Bool) -> Message {
   Message { text: "{news} This browser won't save it, so keep the link.", tone: :bad }
 }
 
-pub fn swap_refusal(shop: BuiltShop, swap: Swap, obstacle: Obstacle) -> Text {
+pub fn why_no_swap(shop: BuiltShop, swap: Swap, obstacle: Obstacle) -> Text {
   attempt = shop.attempt
   tank = attempt.start.shop.tanks[swap.tank]
   (fish, place) = (swap.resident.name, "tank {tank_name(swap.tank)}")
   least = swap.resident.depth_needed * tank.width.cups_per_notch
   need = "The {fish} would need {least.with_noun("cup", "cups")}"
   match obstacle {
-    :shallow_start => "Refused! {need}, and {place} starts with {tank.cups}."
-    :shallow_mark => "Refused! {need}, and {place}'s mark is {attempt.shop.tanks[swap.tank].cups}."
-    :no_way => "Refused! Every way to the marks within {move_limit(attempt.start)} moves would strand the {fish} in {place}."
+    :shallow_start => "{need}, and {place} starts with {tank.cups}."
+    :shallow_mark => "{need}, and {place}'s mark is {attempt.shop.tanks[swap.tank].cups}."
+    :no_way => "Every way to the marks within {move_limit(attempt.start)} moves would strand the {fish} in {place}."
   }
 }
 
