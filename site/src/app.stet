@@ -5,9 +5,8 @@ import widgets/toasts
 import ./address
 import ./commands
 import ./counter { Counter }
-import ./hand
 import ./help { Help }
-import ./picker { Picker, WinCard, leave_workshop, open_workshop }
+import ./picker { Picker, WinCard }
 import ./play
 import ./rules/trial { move_limit }
 import ./scores
@@ -44,7 +43,6 @@ fn come_back() {
   claim never uses Storage.set
 
   @panel = none
-  hand.put_back()
   play.start(play.choice)
 }
 
@@ -84,10 +82,10 @@ view Header() {
         :playing => <button class="ghost" on.click={address.share()}>
           <Icon name={icons.link}/>"Share"
         </button>
-        :building => <button class="ghost" on.click={leave_workshop()}>
+        :building => <button class="ghost" on.click={play.return_to_game()}>
           <Icon name={icons.arrow_left}/>"Leave"
         </button>
-        :trying(_) => <button class="ghost" on.click={open_workshop()}>
+        :trying(_) => <button class="ghost" on.click={play.build()}>
           <Icon name={icons.arrow_left}/>"Edit"
         </button>
       }

@@ -1,6 +1,7 @@
 // What the keys and the toolbar's buttons do.
 import widgets/shortcuts
 import ./drafts
+import ./gestures
 import ./hand
 import ./play
 
@@ -64,14 +65,13 @@ pub fn is_available(command: Command) -> Bool {
 }
 
 pub fn run(command: Command) {
-  if command is :undo | :redo | :restart | :hint { hand.put_back() }
   match command {
-    :next_end => hand.pick_up_next()
-    :left => hand.carry(-1)
-    :right => hand.carry(1)
-    :raise => hand.raise(1)
-    :lower => hand.raise(-1)
-    :let_go => hand.let_go()
+    :next_end => gestures.pick_up_next()
+    :left => gestures.carry(-1)
+    :right => gestures.carry(1)
+    :raise => gestures.raise(1)
+    :lower => gestures.raise(-1)
+    :let_go => gestures.let_go()
     :put_back => hand.put_back()
     :undo => play.undo()
     :redo => play.redo()

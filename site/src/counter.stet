@@ -4,6 +4,7 @@ import ./commands { Command }
 import ./drafts
 import ./effects
 import ./finishing { FinishButton }
+import ./gestures
 import ./hand
 import ./play
 import ./rules/game { hint_depth }
@@ -17,7 +18,7 @@ live message = current_message()
 
 fn current_message() -> Message {
   if hand.move is some(move) {
-    if hand.forecast is some(forecast) { return words.foretell(play.shop, move, forecast) }
+    if gestures.forecast is some(forecast) { return words.foretell(play.shop, move, forecast) }
     if play.mode is :building { return words.foretell_edit(drafts.draft(), move) }
     if play.mode is :trying(trial) {
       return Message { text: words.no_moves_left(trial), tone: :bad }
@@ -119,7 +120,7 @@ view EndButton(end: End, spot: Spot) {
     aria-label="{HoseColor.all[end.hose].label} end in {words.spot_name(spot)}"
     aria-pressed={@is_held}
     disabled={play.is_solved}
-    on.click={if @is_held { hand.put_back() } else { hand.pick_up(end) }}
+    on.click={if @is_held { hand.put_back() } else { gestures.pick_up(end) }}
   >
     "{words.tank_name(spot.tank)}{spot.notch}"
   </button>

@@ -1,5 +1,6 @@
 // What's still showing from the last thing that the player did, and its sounds.
 import ./choices
+import ./hand
 import ./rules/playback { Playback }
 import ./rules/shop { Move, Refusal, Shop }
 import ./sound
@@ -16,13 +17,19 @@ pub var alarm: Refusal? = none
 // A move takes effect at once, and the picture then catches up.
 pub var playback: Playback? = none
 
+// Whatever changes the shelves begins with this, so no end is ever held over a shop that has gone.
 pub fn clear() {
+  hand.put_back()
   @notice = none
   @alarm = none
   @playback = none
 }
 
-pub fn announce(message: Message) { @notice = message }
+pub fn announce(message: Message) {
+  // A held end's forecast would hide it.
+  hand.put_back()
+  @notice = message
+}
 
 pub fn refuse(reason: Str) {
   announce(Message { text: words.refused(reason), tone: :bad })

@@ -10,8 +10,8 @@ pub view FinishButton(attempt: Attempt) {
   var is_naming = false
 
   fn ask_for_name() {
-    hand.put_back()
     if attempt.has_moved_water() {
+      hand.put_back()
       @is_naming = true
     } else {
       effects.refuse("Every tank has its starting cups. Run some water first.")

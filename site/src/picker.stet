@@ -3,7 +3,6 @@ import icons { Icon }
 import widgets/dialog
 import ./choices
 import ./effects
-import ./hand
 import ./my_shops
 import ./play
 import ./rules/built { BuiltShop }
@@ -12,24 +11,9 @@ import ./scores
 import ./swapping { SwapDialog }
 import ./words
 
-fn start(choice: Choice) {
-  hand.put_back()
-  play.start(choice)
-}
-
-pub fn open_workshop() {
-  hand.put_back()
-  play.build()
-}
-
-pub fn leave_workshop() {
-  hand.put_back()
-  play.return_to_game()
-}
-
 fn pick(choice: Choice) {
-  if play.mode is not :playing { leave_workshop() }
-  if choice.id() == play.choice.id() { play.rename_as(choice) } else { start(choice) }
+  if play.mode is not :playing { play.return_to_game() }
+  if choice.id() == play.choice.id() { play.rename_as(choice) } else { play.start(choice) }
 }
 
 fn open_swapped(earlier: BuiltShop, swapped: BuiltShop) {
@@ -37,8 +21,6 @@ fn open_swapped(earlier: BuiltShop, swapped: BuiltShop) {
   claim before Storage.set(_, key, _) { key.starts_with("built/") }
   claim never uses scores.record
 
-  // If that puzzle is open already, a held end would hide the notice.
-  hand.put_back()
   pick(:built(swapped))
   effects.announce(words.swap_done(my_shops.replace_with(:built(earlier), :built(swapped))))
 }
@@ -78,7 +60,7 @@ pub view Picker(on.close) {
       class="plain tile"
       aria-label="Workshop"
       on.click={
-        open_workshop()
+        play.build()
         on.close()
       }
     >
@@ -158,7 +140,7 @@ pub view WinCard() {
         if moves == par { "It can't be done in fewer." } else { "It can be done in {par}." }
       </p>
     </div>
-    <button class="primary" autofocus on.click={start(choices.after(play.choice))}>
+    <button class="primary" autofocus on.click={play.start(choices.after(play.choice))}>
       if play.choice.next_job() is none { "Another shop" } else { "Next job" }
     </button>
   </section>

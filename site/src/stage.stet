@@ -1,6 +1,7 @@
 // The canvas, and the labels that hang on its shelves.
 import browser
 import ./effects
+import ./gestures
 import ./hand
 import ./play
 import ./rules/shop { End }
@@ -21,13 +22,13 @@ pub view Stage(children: view()) {
       aria-label="Shelves of aquariums, joined by hoses"
       class.can-grab={@is_over_end and not play.is_solved}
       class.holding={hand.grip is not none}
-      on.pointerdown={hand.pointer_down(event, @layout)}
+      on.pointerdown={gestures.pointer_down(event, @layout)}
       on.pointermove={
         @is_over_end = @layout.end_at(play.shop, Point { x: event.x, y: event.y }) is not none
-        hand.pointer_move(event, @layout)
+        gestures.pointer_move(event, @layout)
       }
-      on.pointerup={hand.pointer_up(event)}
-      on.pointercancel={hand.pointer_cancel(event)}
+      on.pointerup={gestures.pointer_up(event)}
+      on.pointercancel={gestures.pointer_cancel(event)}
       on.mount={await animate(element)}
     ></canvas>
     <ul aria-label="Tanks">
@@ -90,7 +91,7 @@ fn picture_at(seconds: F64, mouths: Map<End, Point>) -> Picture {
     playback: effects.playback,
     held: hand.grip?.end,
     suggested: play.suggested,
-    forecast: if effects.alarm is some(refusal) { :refused(refusal) } else { hand.forecast },
+    forecast: if effects.alarm is some(refusal) { :refused(refusal) } else { gestures.forecast },
     marks: play.marks,
     mouths,
     seconds,

@@ -5,7 +5,7 @@ import ./counter { HoseButtons }
 import ./drafts
 import ./hand
 import ./play
-import ./rules/draft { Edit, TankPlan }
+import ./rules/draft { TankPlan }
 import ./rules/tank { Resident, Width }
 import ./scene/tubing { HoseColor }
 import ./words { tank_name }
@@ -23,18 +23,13 @@ pub live part: Part = match @chosen {
   :hoses => :hoses
 }
 
-fn change(asked: Edit) {
-  hand.put_back()
-  play.edit_draft(asked)
-}
-
 fn add_tank() {
-  change(:add_tank)
+  play.edit_draft(:add_tank)
   @chosen = :tank(play.shop.tanks.size - 1)
 }
 
 fn add_hose() {
-  change(:add_hose)
+  play.edit_draft(:add_hose)
   @chosen = :hoses
 }
 
@@ -82,7 +77,7 @@ view TankFields(index: Size) {
     "Shelf"
     <select
       value={tank.shelf}
-      on.change={change(:change_tank(index, TankPlan { ..tank, shelf: value }))}
+      on.change={play.edit_draft(:change_tank(index, TankPlan { ..tank, shelf: value }))}
     >
       for notches in 0..=6 { <option value={notches}>{notches}</option> }
     </select>
@@ -91,7 +86,7 @@ view TankFields(index: Size) {
     "Height"
     <select
       value={tank.height}
-      on.change={change(:change_tank(index, TankPlan { ..tank, height: value }))}
+      on.change={play.edit_draft(:change_tank(index, TankPlan { ..tank, height: value }))}
     >
       for notches in 3..=5 { <option value={notches}>{notches}</option> }
     </select>
@@ -100,7 +95,7 @@ view TankFields(index: Size) {
     "Per notch"
     <select
       value={tank.width}
-      on.change={change(:change_tank(index, TankPlan { ..tank, width: value }))}
+      on.change={play.edit_draft(:change_tank(index, TankPlan { ..tank, width: value }))}
     >
       for width in Width.all {
         <option value={width.name}>{width.cups_per_notch}</option>
@@ -111,7 +106,7 @@ view TankFields(index: Size) {
     "Cups"
     <select
       value={tank.cups}
-      on.change={change(:change_tank(index, TankPlan { ..tank, cups: value }))}
+      on.change={play.edit_draft(:change_tank(index, TankPlan { ..tank, cups: value }))}
     >
       for cups in 0..=most_cups { <option value={cups}>{cups}</option> }
     </select>
@@ -120,7 +115,7 @@ view TankFields(index: Size) {
     "Resident"
     <select
       value={tank.resident}
-      on.change={change(:change_tank(index, TankPlan { ..tank, resident: value }))}
+      on.change={play.edit_draft(:change_tank(index, TankPlan { ..tank, resident: value }))}
     >
       for resident in Resident.all { <option value={resident.name}>{resident.name}</option> }
     </select>
@@ -128,7 +123,7 @@ view TankFields(index: Size) {
   <button
     class="ghost icon"
     aria-label="Remove tank {tank_name(index)}"
-    on.click={change(:remove_tank(index))}
+    on.click={play.edit_draft(:remove_tank(index))}
   >
     <Icon name={icons.trash_2}/>
   </button>
@@ -140,24 +135,14 @@ view HoseFields(index: Size) {
     <button
       class="ghost"
       aria-label="Remove the {HoseColor.all[index].name} hose"
-      on.click={change(:remove_hose(index))}
+      on.click={play.edit_draft(:remove_hose(index))}
     >
       "Remove"
     </button>
   </div>
 }
 
-fn copy_open_puzzle() {
-  hand.put_back()
-  play.copy_to_draft()
-}
-
-fn try_it() {
-  hand.put_back()
-  play.try_draft()
-}
-
 pub view DraftTools() {
-  <button class="ghost draft-tool" on.click={copy_open_puzzle()}>"Copy the open puzzle"</button>
-  <button class="primary draft-tool" on.click={try_it()}>"Try it"</button>
+  <button class="ghost draft-tool" on.click={play.copy_to_draft()}>"Copy the open puzzle"</button>
+  <button class="primary draft-tool" on.click={play.try_draft()}>"Try it"</button>
 }
