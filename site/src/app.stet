@@ -6,6 +6,7 @@ import ./address
 import ./commands
 import ./counter { Counter }
 import ./help { Help }
+import ./mode
 import ./picker { Picker, WinCard }
 import ./play
 import ./rules/trial { move_limit }
@@ -15,20 +16,21 @@ import ./stage { Stage }
 import ./unfinished
 
 // Neither of these two can be called in the Workshop, so nothing there changes a game or its stars.
-claim never uses unfinished.keep except [play.make_in_game, play.keep_game]
+claim never uses unfinished.keep except [play.make_in_game, play.apply_in_game]
 claim never uses scores.record except [play.make_in_game]
 
 type Panel = picker | help
 
 var panel: Panel? = none
 
-live title: Text = match play.mode {
+live title: Text = match mode.current {
   :playing => play.choice.title()
   :building => "Workshop"
   :trying(_) => "Trying the draft"
 }
 
-live is_long_name = play.mode is :playing and play.choice is :built(_) and @title.char_count() > 14
+live is_long_name =
+  mode.current is :playing and play.choice is :built(_) and @title.char_count() > 14
 
 // Back and Forward can bring back a visit just as it was left, though another may have saved since.
 task hear_back_and_forward {
@@ -47,10 +49,10 @@ fn come_back() {
 }
 
 view Page() {
-  <main class="dark" class.building={play.mode is :building} on.keydown={commands.press(event)}>
+  <main class="dark" class.building={mode.current is :building} on.keydown={commands.press(event)}>
     <Header/>
     <Stage>
-      if play.is_won and play.mode is :playing { <WinCard/> }
+      if play.is_won and mode.current is :playing { <WinCard/> }
     </Stage>
     <Counter/>
     if @panel == :picker { <Picker on.close={@panel = none}/> }
@@ -66,10 +68,10 @@ view Header() {
       <h2 class.long-name={@is_long_name}>{@title}</h2>
     </hgroup>
     <dl class="score">
-      if play.mode is :playing {
+      if mode.current is :playing {
         <div class="moves"><dt>"Moves"</dt><dd>{play.game.now.moves}</dd></div>
         <div class="par"><dt>"Par"</dt><dd>{play.game.puzzle.par()}</dd></div>
-      } else if play.mode is :trying(trial) {
+      } else if mode.current is :trying(trial) {
         <div class="moves"><dt>"Moves"</dt><dd>{trial.now.moves.size}</dd></div>
         <div class="limit"><dt>"Max"</dt><dd>{move_limit(trial.now.start)}</dd></div>
       }
@@ -78,7 +80,7 @@ view Header() {
       <button class="ghost" on.click={@panel = :picker}>
         <Icon name={icons.layout_grid}/>"Puzzles"
       </button>
-      match play.mode {
+      match mode.current {
         :playing => <button class="ghost" on.click={address.share()}>
           <Icon name={icons.link}/>"Share"
         </button>

@@ -1,8 +1,9 @@
 // What the keys and the toolbar's buttons do.
 import widgets/shortcuts
-import ./drafts
 import ./gestures
 import ./hand
+import ./hints
+import ./mode
 import ./play
 
 pub table Command | label: Str                  | keys: Str {
@@ -45,22 +46,10 @@ pub fn is_available(command: Command) -> Bool {
   match command {
     :next_end => not play.is_solved
     :left | :right | :raise | :lower | :let_go | :put_back => hand.grip is not none
-    :undo => match play.mode {
-      :playing => play.game.can_undo()
-      :building => drafts.can_undo()
-      :trying(trial) => trial.can_undo()
-    }
-    :redo => match play.mode {
-      :playing => play.game.can_redo()
-      :building => drafts.can_redo()
-      :trying(trial) => trial.can_redo()
-    }
-    :restart => match play.mode {
-      :playing => play.game.now.moves > 0
-      :building => false
-      :trying(trial) => not trial.now.moves.is_empty()
-    }
-    :hint => play.mode is :playing and not play.is_solved
+    :undo => play.allows(:undo)
+    :redo => play.allows(:redo)
+    :restart => play.allows(:restart)
+    :hint => mode.current is :playing and not play.is_solved
   }
 }
 
@@ -73,9 +62,9 @@ pub fn run(command: Command) {
     :lower => gestures.raise(-1)
     :let_go => gestures.let_go()
     :put_back => hand.put_back()
-    :undo => play.undo()
-    :redo => play.redo()
-    :restart => play.restart()
-    :hint => play.ask_for_hint()
+    :undo => play.apply(:undo)
+    :redo => play.apply(:redo)
+    :restart => play.apply(:restart)
+    :hint => hints.ask(play.game)
   }
 }

@@ -6,6 +6,8 @@ import ./effects
 import ./finishing { FinishButton }
 import ./gestures
 import ./hand
+import ./hints
+import ./mode
 import ./play
 import ./rules/game { hint_depth }
 import ./rules/hose { Spot }
@@ -19,8 +21,8 @@ live message = current_message()
 fn current_message() -> Message {
   if hand.move is some(move) {
     if gestures.forecast is some(forecast) { return words.foretell(play.shop, move, forecast) }
-    if play.mode is :building { return words.foretell_edit(drafts.draft(), move) }
-    if play.mode is :trying(trial) {
+    if mode.current is :building { return words.foretell_edit(drafts.draft(), move) }
+    if mode.current is :trying(trial) {
       return Message { text: words.no_moves_left(trial), tone: :bad }
     }
   }
@@ -32,7 +34,7 @@ fn current_message() -> Message {
   if effects.notice is some(notice) { return notice }
   if effects.playback is not none { return Message { text: "The water is running…" } }
 
-  match play.mode {
+  match mode.current {
     :playing => game_message()
     :building => Message { text: "Set up each tank, and drag the hose ends to where they start." }
     :trying(trial) => Message { text: words.trial_tip(trial) }
@@ -51,7 +53,7 @@ fn game_message() -> Message {
     }
   }
 
-  text = match play.hint {
+  text = match hints.hint {
     some(:move(move)) => words.suggest(play.shop, move)
     some(:go_back) =>
       "Hint: there's no way to finish within {hint_depth} moves from here. Try Undo."
@@ -62,9 +64,9 @@ fn game_message() -> Message {
 }
 
 pub view Counter() {
-  <footer class.building={play.mode is :building}>
+  <footer class.building={mode.current is :building}>
     <p class="message tone-{@message.tone.name}" role="status"><span>{@message.text}</span></p>
-    if play.mode is :building {
+    if mode.current is :building {
       <Workbench/>
     } else {
       <div class="hoses">
@@ -74,7 +76,7 @@ pub view Counter() {
     <div class="tools">
       <Tool command={:undo} icon={icons.undo_2}/>
       <Tool command={:redo} icon={icons.redo_2}/>
-      match play.mode {
+      match mode.current {
         :playing => {
           <Tool command={:restart} icon={icons.rotate_ccw}/>
           <Tool command={:hint} icon={icons.lightbulb}/>

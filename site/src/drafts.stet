@@ -3,9 +3,11 @@
 // It's only read as the Workshop opens, so one tab never disturbs another's building.
 import json { Json }
 import extra/undo { History }
+import ./effects
 import ./rules/codes
 import ./rules/draft { Draft }
 import ./rules/shop { Shop }
+import ./rules/step { Step }
 
 data KeptDraft { code: Text }
 KeptDraft is Json { is_saved = true }
@@ -48,15 +50,23 @@ pub fn step_to(next: Draft) {
   keep(next)
 }
 
-pub fn can_undo() -> Bool { @history.can_undo() }
-pub fn can_redo() -> Bool { @history.can_redo() }
-
-pub fn undo() {
-  var next = draft()
-  if @history.undo(edit next) { keep(next) }
+// A draft has no start to go back to.
+pub fn allows(step: Step) -> Bool {
+  match step {
+    :undo => @history.can_undo()
+    :redo => @history.can_redo()
+    :restart => false
+  }
 }
 
-pub fn redo() {
+pub fn apply(step: Step) {
+  effects.clear()
   var next = draft()
-  if @history.redo(edit next) { keep(next) }
+  has_changed = match step {
+    :undo => @history.undo(edit next)
+    :redo => @history.redo(edit next)
+    :restart => false
+  }
+
+  if has_changed { keep(next) }
 }

@@ -2,6 +2,7 @@
 // keys.
 import ./effects
 import ./hand { Press }
+import ./mode
 import ./play
 import ./rules/flow { Forecast }
 import ./rules/hose { Spot, opposite }
@@ -15,7 +16,7 @@ pub live forecast = if hand.move is some(aimed) { forecast_of(aimed) } else { no
 
 // There's none in a draft, where no water runs, or for a move that a trial has no room for.
 fn forecast_of(aimed: Move) -> Forecast? {
-  match play.mode {
+  match mode.current {
     :building => none
     :trying(trial) if trial.outcome_of(aimed) == :out_of_moves => none
     else => flow.forecast(play.shop, aimed)

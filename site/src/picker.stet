@@ -3,6 +3,7 @@ import icons { Icon }
 import widgets/dialog
 import ./choices
 import ./effects
+import ./mode
 import ./my_shops
 import ./play
 import ./rules/built { BuiltShop }
@@ -12,7 +13,7 @@ import ./swapping { SwapDialog }
 import ./words
 
 fn pick(choice: Choice) {
-  if play.mode is not :playing { play.return_to_game() }
+  if mode.current is not :playing { play.return_to_game() }
   if choice.id() == play.choice.id() { play.rename_as(choice) } else { play.start(choice) }
 }
 

@@ -2,12 +2,15 @@
 import ./choices
 import ./drafts
 import ./effects
+import ./hints
+import ./mode
 import ./my_shops
 import ./rules/built { BuiltShop }
 import ./rules/catalog { Choice }
 import ./rules/draft { Draft, Edit }
 import ./rules/game { Game }
 import ./rules/shop { Move }
+import ./rules/step { Step }
 import ./rules/tank { Tank }
 import ./rules/trial { Trial }
 import ./scores
@@ -18,33 +21,23 @@ import ./words
 pub var choice = choices.opening()
 pub var game = unfinished.open(@choice)
 
-// The game waits as it is while the Workshop is open.
-pub type Mode = playing | building | trying(Trial)
-
-pub var mode = Mode.playing
-
-pub type Hint = move(Move) | go_back
-
-// The hint that was asked for, which stays until the shop changes.
-pub var hint: Hint? = none
-
-pub live shop = match @mode {
+pub live shop = match mode.current {
   :playing => @game.now.shop
   :building => drafts.draft().shop
   :trying(trial) => trial.now.shop
 }
 
-pub live marks: List<Tank>? = if @mode is :playing { @game.puzzle.marks } else { none }
+pub live marks: List<Tank>? = if mode.current is :playing { @game.puzzle.marks } else { none }
 pub live shown = effects.playback?.before else @shop
-pub live is_solved = @mode is :playing and @game.is_solved()
+pub live is_solved = mode.current is :playing and @game.is_solved()
 
 // A trial's water doesn't count, or a game that was won before it would be cheered again.
-pub live is_won = @game.is_solved() and (effects.playback is none or @mode is not :playing)
+pub live is_won = @game.is_solved() and (effects.playback is none or mode.current is not :playing)
 
 // The move that the picture points out. The first job's is shown without being asked for.
-pub live suggested: Move? = match @hint {
+pub live suggested: Move? = match hints.hint {
   some(:move(move)) => move
-  _ if @mode is :playing and @choice == :job(1) and @game.now.moves == 0 => @game.hint()
+  _ if mode.current is :playing and @choice == :job(1) and @game.now.moves == 0 => @game.hint()
   else => none
 }
 
@@ -63,15 +56,11 @@ pub fn rename_as(picked: Choice) {
   }
 }
 
-pub fn return_to_game() {
-  leave_position()
-  @mode = :playing
-}
+pub fn return_to_game() { mode.change_to(:playing) }
 
 pub fn build() {
-  leave_position()
-  if @mode is :playing { drafts.open(@game.puzzle.start) }
-  @mode = :building
+  if mode.current is :playing { drafts.open(@game.puzzle.start) }
+  mode.change_to(:building)
 }
 
 pub fn copy_to_draft() {
@@ -86,10 +75,7 @@ pub fn edit_draft(change: Edit) {
   drafts.step_to(next)
 }
 
-pub fn try_draft() {
-  effects.clear()
-  @mode = :trying(Trial(drafts.draft()))
-}
+pub fn try_draft() { mode.change_to(:trying(Trial(drafts.draft()))) }
 
 pub fn finish(built: BuiltShop) {
   claim before Storage.set(_, key, _) { key.starts_with("built/") }
@@ -100,19 +86,10 @@ pub fn finish(built: BuiltShop) {
   effects.announce(words.finished(built.attempt.moves.size, @game.puzzle.par(), is_saved))
 }
 
-pub fn ask_for_hint() {
-  // A search can take a second, so there's just one for each hint, however often it's asked for.
-  claim Game.hint.calls.size == if old @hint is none { 1 } else { 0 }
-
-  effects.clear()
-  if @hint is not none { return }
-  @hint = if @game.hint() is some(move) { :move(move) } else { :go_back }
-}
-
 pub fn make(move: Move) {
   sound.wake()
   effects.clear()
-  match @mode {
+  match mode.current {
     :playing => make_in_game(move)
     :building => edit_draft(:hang(move))
     :trying(trial) => make_in_trial(trial, move)
@@ -120,13 +97,13 @@ pub fn make(move: Move) {
 }
 
 fn make_in_game(move: Move) {
-  proved require @mode is :playing
+  proved require mode.current is :playing
 
   before = @shop
   is_counted = @game.play(move) catch reason { return effects.refuse_move(reason, before) }
 
   if not is_counted { return }
-  @hint = none
+  hints.forget()
   effects.play_back(before, move)
   unfinished.keep(@choice, @game)
   if @game.is_solved() { scores.record(@choice, @game.stars()) }
@@ -135,8 +112,9 @@ fn make_in_game(move: Move) {
 fn make_in_trial(take trial: Trial, move: Move) {
   match trial.play(move) {
     :counted => {
-      effects.play_back(@shop, move)
-      @mode = :trying(trial)
+      before = @shop
+      mode.change_to(:trying(trial))
+      effects.play_back(before, move)
     }
     :unchanged => {}
     :refused(reason) => effects.refuse_move(reason, @shop)
@@ -150,52 +128,34 @@ task cheer {
   sound.cheer()
 }
 
-// Undo and Redo can each bring back a win, and its cheer.
-pub fn undo() {
-  sound.wake()
-  leave_position()
-  match edit @mode {
-    :playing => {
-      @game.undo()
-      keep_game()
-    }
-    :building => drafts.undo()
-    :trying(trial) => trial.undo()
+pub fn allows(step: Step) -> Bool {
+  match mode.current {
+    :playing => @game.allows(step)
+    :building => drafts.allows(step)
+    :trying(trial) => trial.allows(step)
   }
 }
 
-pub fn redo() {
-  sound.wake()
-  leave_position()
-  match edit @mode {
-    :playing => {
-      @game.redo()
-      keep_game()
-    }
-    :building => drafts.redo()
-    :trying(trial) => trial.redo()
+pub fn apply(step: Step) {
+  // Undo and Redo can each bring back a win, and its cheer.
+  if step != :restart { sound.wake() }
+  match mode.current {
+    :playing => apply_in_game(step)
+    :building => drafts.apply(step)
+    :trying(trial) => apply_in_trial(trial, step)
   }
 }
 
-pub fn restart() {
-  leave_position()
-  match edit @mode {
-    :playing => {
-      @game.restart()
-      keep_game()
-    }
-    :building => {}
-    :trying(trial) => trial.restart()
-  }
+fn apply_in_trial(take trial: Trial, step: Step) {
+  trial.apply(step)
+  mode.change_to(:trying(trial))
 }
 
-fn keep_game() {
-  proved require @mode is :playing
+fn apply_in_game(step: Step) {
+  proved require mode.current is :playing
 
-  unfinished.keep(@choice, @game)
-}
-
-fn leave_position() {
   effects.clear()
-  @hint = none
+  hints.forget()
+  @game.apply(step)
+  unfinished.keep(@choice, @game)
 }

@@ -3,6 +3,7 @@ import browser
 import ./effects
 import ./gestures
 import ./hand
+import ./mode
 import ./play
 import ./rules/shop { End }
 import ./scene/layout { Layout, Point }
@@ -47,7 +48,7 @@ view TankLabel(index: Int) {
   <li
     class="tank"
     class.met={tank.cups == marked}
-    class.chosen={play.mode is :building and workshop.part == :tank(index)}
+    class.chosen={mode.current is :building and workshop.part == :tank(index)}
     style.left="{rect.middle()}px"
     style.top="{rect.bottom() + 20.0}px"
   >

@@ -8,6 +8,7 @@ import ./solution {
   after_all, begins_shortest_way, can_solve, each_move_is_best, is_playable, solves,
 }
 import ./solver
+import ./step { Step }
 
 const undo_steps = 1000
 
@@ -142,10 +143,21 @@ pub fn Game.restart(edit self) {
 
 fn Game.step_to(edit self, take next: Position) { @history.record(replace(edit @now, next)) }
 
-pub fn Game.can_undo(self) -> Bool { @history.can_undo() }
-pub fn Game.can_redo(self) -> Bool { @history.can_redo() }
-pub fn Game.undo(edit self) { @history.undo(edit @now) }
-pub fn Game.redo(edit self) { @history.redo(edit @now) }
+pub fn Game.allows(self, step: Step) -> Bool {
+  match step {
+    :undo => @history.can_undo()
+    :redo => @history.can_redo()
+    :restart => @now.moves > 0
+  }
+}
+
+pub fn Game.apply(edit self, step: Step) {
+  match step {
+    :undo => @history.undo(edit @now)
+    :redo => @history.redo(edit @now)
+    :restart => @restart()
+  }
+}
 
 // A deeper search would keep someone waiting.
 pub const hint_depth = 3

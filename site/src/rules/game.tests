@@ -9,7 +9,7 @@ fn first_job() -> Game { Game(Choice.job(1).puzzle()) }
 test "a refused move isn't counted, and nor is one that changes nothing" {
   var game = first_job()
   expect game.play(move_of(0, :first, 1, 0)) fails Refusal.strands(1)
-  expect game.now.moves == 0 and not game.can_undo()
+  expect game.now.moves == 0 and not game.allows(:undo)
   expect game.play(move_of(0, :first, 1, 3))
   expect not game.play(move_of(0, :first, 1, 3))
   expect game.now.moves == 1 and not game.is_solved()
@@ -21,11 +21,11 @@ test "undo and redo bring back the water and the count, even across a restart" {
   _ = game.play(move_of(0, :first, 1, 2))
   game.restart()
   expect game.now.shop.levels() == [2, 8] and game.now.moves == 0
-  game.undo()
+  game.apply(:undo)
   expect game.is_solved() and game.now.moves == 2
-  game.undo()
+  game.apply(:undo)
   expect game.now.shop.levels() == [4, 6] and game.now.moves == 1
-  game.redo()
+  game.apply(:redo)
   expect game.is_solved()
 }
 
@@ -33,7 +33,7 @@ test "undo keeps the last 1,000 steps, and restart still reaches the first shop"
   var game = first_job()
   expect game.play(move_of(0, :first, 1, 4))
   for i in 0..1001 { expect game.play(move_of(0, :second, 0, i % 2)) }
-  while game.can_undo() { game.undo() }
+  while game.allows(:undo) { game.apply(:undo) }
   expect game.now.moves == 2
   game.restart()
   expect game.now == first_job().now
@@ -47,14 +47,14 @@ test "a fish that dips too low is stranded, though another hose would have toppe
 
 const two_hoses = Choice.job(6).puzzle()
 
-type Step = play(u8) | undo | redo | restart
+type Input = play(u8) | undo | redo | restart
 
 fn picked_move(pick: u8) -> Move {
   move_of(pick % 2, Side.all[pick / 2 % 2], pick / 4 % 3, pick / 12 % 5)
 }
 
 // The history is private to extra/undo, so no claim can say what it holds.
-test "any mix of moves, undos, redos and restarts agrees with a plain list" (steps: List<Step>) {
+test "any mix of moves, undos, redos and restarts agrees with a plain list" (steps: List<Input>) {
   set_time_limit(120s)
   var game = Game(two_hoses)
   start = Position { shop: two_hoses.start }
@@ -77,8 +77,8 @@ test "any mix of moves, undos, redos and restarts agrees with a plain list" (ste
         game.restart()
         next = start
       }
-      :undo => game.undo()
-      :redo => game.redo()
+      :undo => game.apply(:undo)
+      :redo => game.apply(:redo)
     }
 
     if next != positions[at] {
@@ -90,12 +90,12 @@ test "any mix of moves, undos, redos and restarts agrees with a plain list" (ste
     if step == :undo and at > 0 { at -= 1 }
     if step == :redo and at < positions.size - 1 { at += 1 }
     expect game.now == positions[at] and game.puzzle == two_hoses
-    expect game.can_undo() == (at > 0) and game.can_redo() == (at < positions.size - 1)
+    expect game.allows(:undo) == (at > 0) and game.allows(:redo) == (at < positions.size - 1)
   }
 }
 
 test "a game that's resumed undoes through the same shops, and stops at the start" (
-  steps: List<Step>,
+  steps: List<Input>,
 ) {
   set_time_limit(120s)
   var game = Game(two_hoses)
@@ -105,19 +105,20 @@ test "a game that's resumed undoes through the same shops, and stops at the star
         _ = game.play(picked_move(pick)) catch _ {}
       }
       :restart => game.restart()
-      :undo => game.undo()
-      :redo => game.redo()
+      :undo => game.apply(:undo)
+      :redo => game.apply(:redo)
     }
   }
 
   var back = Game.resume(two_hoses, game.moves_to_keep())
   if game.is_solved() { game = Game(two_hoses) }
-  expect not back.can_redo()
+  expect not back.allows(:redo)
   for _ in 0..=game.now.moves {
     expect back.now.shop == game.now.shop and back.now.moves == game.now.moves
-    expect back.moves_to_keep() == game.moves_to_keep() and back.can_undo() == (game.now.moves > 0)
-    back.undo()
-    game.undo()
+    expect back.moves_to_keep() == game.moves_to_keep()
+      and back.allows(:undo) == (game.now.moves > 0)
+    back.apply(:undo)
+    game.apply(:undo)
   }
 }
 
@@ -135,7 +136,7 @@ test "kept moves are ignored whole if one is refused, changes nothing or solves 
   )
   kept = [good, bad, move_of(0, :first, 1, 4)]
   game = Game.resume(first_job().puzzle, kept[..each(2, 3)])
-  expect game.now == first_job().now and not game.can_undo() and not game.can_redo()
+  expect game.now == first_job().now and not game.allows(:undo) and not game.allows(:redo)
 }
 
 test "a resumed game undoes to its start, even from more than 1,000 moves" {
@@ -144,7 +145,7 @@ test "a resumed game undoes to its start, even from more than 1,000 moves" {
   for i in 0..1001 { expect game.play(move_of(0, :second, 0, i % 2)) }
   game = Game.resume(game.puzzle, game.moves_to_keep())
   expect game.play(move_of(0, :first, 1, 3)) and game.now.moves == 1003
-  while game.can_undo() { game.undo() }
+  while game.allows(:undo) { game.apply(:undo) }
   expect game.now.moves == 0 and game.now.shop == game.puzzle.start
 }
 

@@ -5,6 +5,7 @@ import ./flow
 import ./rulebook { after_move, state_of }
 import ./shop { Move, Refusal, Shop, has_only_sunk }
 import ./solution { after_all, each_one_counts }
+import ./step { Step }
 
 // Finding par means trying every shorter way, and more moves would keep someone waiting.
 pub fn move_limit(start: Draft) -> Int {
@@ -95,7 +96,18 @@ pub fn Trial.restart(edit self) {
   @now = Attempt(@now.start)
 }
 
-pub fn Trial.can_undo(self) -> Bool { @history.can_undo() }
-pub fn Trial.can_redo(self) -> Bool { @history.can_redo() }
-pub fn Trial.undo(edit self) { @history.undo(edit @now) }
-pub fn Trial.redo(edit self) { @history.redo(edit @now) }
+pub fn Trial.allows(self, step: Step) -> Bool {
+  match step {
+    :undo => @history.can_undo()
+    :redo => @history.can_redo()
+    :restart => not @now.moves.is_empty()
+  }
+}
+
+pub fn Trial.apply(edit self, step: Step) {
+  match step {
+    :undo => @history.undo(edit @now)
+    :redo => @history.redo(edit @now)
+    :restart => @restart()
+  }
+}

@@ -4,7 +4,7 @@ import ./samples { five_moves, four_moves, job_draft, three_tanks }
 test "a move that's refused or changes nothing isn't counted" {
   var trial = Trial(job_draft(1))
   expect trial.play(move_of(0, :first, 1, 0)) == :refused(:strands(1))
-  expect trial.now.moves.is_empty() and not trial.can_undo()
+  expect trial.now.moves.is_empty() and not trial.allows(:undo)
   expect trial.play(move_of(0, :first, 1, 4)) == :counted
   expect trial.play(move_of(0, :first, 1, 4)) == :unchanged
   expect trial.now.moves.size == 1 and not trial.now.has_moved_water()
@@ -18,7 +18,7 @@ test "one hose is allowed five moves, and an undo gives one back" {
   expect trial.outcome_of(sixth) == :out_of_moves and trial.play(sixth) == :out_of_moves
   expect trial.play(five_moves[4]) == :unchanged
   expect trial.now.moves == five_moves and trial.now.shop.levels() == [8, 2, 4]
-  trial.undo()
+  trial.apply(:undo)
   expect trial.play(five_moves[4]) == :counted
 }
 
@@ -36,13 +36,13 @@ test "two or three hoses are allowed four moves" {
 test "undo and redo bring back the water and the moves, even across a restart" {
   var trial = Trial(job_draft(1))
   trial.restart()
-  expect not trial.can_undo()
+  expect not trial.allows(:undo)
   for notch in [3, 2] { _ = trial.play(move_of(0, :first, 1, notch)) }
   trial.restart()
   expect trial.now == Attempt(job_draft(1))
-  trial.undo()
-  trial.undo()
+  trial.apply(:undo)
+  trial.apply(:undo)
   expect trial.now.shop.levels() == [4, 6] and trial.now.moves.size == 1
-  trial.redo()
+  trial.apply(:redo)
   expect trial.now.shop.levels() == [6, 4] and trial.now.moves.size == 2
 }
