@@ -11,13 +11,15 @@ import ./picker { Picker, WinCard }
 import ./play
 import ./rules/trial { move_limit }
 import ./scores
+import ./screens
+import ./shelves
 import ./sound
 import ./stage { Stage }
 import ./unfinished
 
 // Neither of these two can be called in the Workshop, so nothing there changes a game or its stars.
-claim never uses unfinished.keep except [play.make_in_game, play.apply_in_game]
-claim never uses scores.record except [play.make_in_game]
+claim never uses unfinished.keep except [play.make, play.apply]
+claim never uses scores.record except [play.make]
 
 type Panel = picker | help
 
@@ -45,14 +47,14 @@ fn come_back() {
   claim never uses Storage.set
 
   @panel = none
-  play.start(play.choice)
+  play.open(play.choice)
 }
 
 view Page() {
   <main class="dark" class.building={mode.current is :building} on.keydown={commands.press(event)}>
     <Header/>
     <Stage>
-      if play.is_won and mode.current is :playing { <WinCard/> }
+      if shelves.is_won { <WinCard/> }
     </Stage>
     <Counter/>
     if @panel == :picker { <Picker on.close={@panel = none}/> }
@@ -84,10 +86,10 @@ view Header() {
         :playing => <button class="ghost" on.click={address.share()}>
           <Icon name={icons.link}/>"Share"
         </button>
-        :building => <button class="ghost" on.click={play.return_to_game()}>
+        :building => <button class="ghost" on.click={screens.leave_workshop()}>
           <Icon name={icons.arrow_left}/>"Leave"
         </button>
-        :trying(_) => <button class="ghost" on.click={play.build()}>
+        :trying(_) => <button class="ghost" on.click={screens.open_workshop()}>
           <Icon name={icons.arrow_left}/>"Edit"
         </button>
       }

@@ -3,8 +3,8 @@ import widgets/shortcuts
 import ./gestures
 import ./hand
 import ./hints
-import ./mode
 import ./play
+import ./shelves
 
 pub table Command | label: Str                  | keys: Str {
   next_end        | "Pick up the next hose end" | "e"
@@ -44,12 +44,12 @@ pub fn press(key: KeyEvent) {
 
 pub fn is_available(command: Command) -> Bool {
   match command {
-    :next_end => not play.is_solved
+    :next_end => not shelves.is_solved
     :left | :right | :raise | :lower | :let_go | :put_back => hand.grip is not none
-    :undo => play.allows(:undo)
-    :redo => play.allows(:redo)
-    :restart => play.allows(:restart)
-    :hint => mode.current is :playing and not play.is_solved
+    :undo => shelves.allows(:undo)
+    :redo => shelves.allows(:redo)
+    :restart => shelves.allows(:restart)
+    :hint => shelves.can_hint
   }
 }
 
@@ -62,9 +62,9 @@ pub fn run(command: Command) {
     :lower => gestures.raise(-1)
     :let_go => gestures.let_go()
     :put_back => hand.put_back()
-    :undo => play.apply(:undo)
-    :redo => play.apply(:redo)
-    :restart => play.apply(:restart)
+    :undo => shelves.apply(:undo)
+    :redo => shelves.apply(:redo)
+    :restart => shelves.apply(:restart)
     :hint => hints.ask(play.game)
   }
 }

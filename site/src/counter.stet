@@ -1,7 +1,6 @@
 // The counter below the shelves, with the shopkeeper's message and the buttons.
 import icons { Icon }
 import ./commands { Command }
-import ./drafts
 import ./effects
 import ./finishing { FinishButton }
 import ./gestures
@@ -13,20 +12,14 @@ import ./rules/game { hint_depth }
 import ./rules/hose { Spot }
 import ./rules/shop { End }
 import ./scene/tubing { HoseColor }
+import ./shelves
 import ./words { Message }
 import ./workshop { DraftTools, Workbench }
 
 live message = current_message()
 
 fn current_message() -> Message {
-  if hand.move is some(move) {
-    if gestures.forecast is some(forecast) { return words.foretell(play.shop, move, forecast) }
-    if mode.current is :building { return words.foretell_edit(drafts.draft(), move) }
-    if mode.current is :trying(trial) {
-      return Message { text: words.no_moves_left(trial), tone: :bad }
-    }
-  }
-
+  if shelves.preview is some(preview) { return preview.message }
   if hand.grip is not none {
     return Message { text: "Dip it in a tank, or let go here to put it back." }
   }
@@ -54,7 +47,7 @@ fn game_message() -> Message {
   }
 
   text = match hints.hint {
-    some(:move(move)) => words.suggest(play.shop, move)
+    some(:move(move)) => words.suggest(shelves.shop, move)
     some(:go_back) =>
       "Hint: there's no way to finish within {hint_depth} moves from here. Try Undo."
     none => play.choice.tip()
@@ -70,7 +63,7 @@ pub view Counter() {
       <Workbench/>
     } else {
       <div class="hoses">
-        for index in 0..play.shown.hoses.size { <HoseButtons index={index}/> }
+        for index in 0..shelves.shown.hoses.size { <HoseButtons index={index}/> }
       </div>
     }
     <div class="tools">
@@ -102,7 +95,7 @@ view Tool(command: Command, icon: icons.Drawing) {
 }
 
 pub view HoseButtons(index: Size) {
-  hose = play.shown.hoses.get(index) else return
+  hose = shelves.shown.hoses.get(index) else return
   color = HoseColor.all[index]
 
   <div class="hose" role="group" aria-label="{color.label} hose" style.color={color.paint}>
@@ -121,7 +114,7 @@ view EndButton(end: End, spot: Spot) {
     class="plain"
     aria-label="{HoseColor.all[end.hose].label} end in {words.spot_name(spot)}"
     aria-pressed={@is_held}
-    disabled={play.is_solved}
+    disabled={shelves.is_solved}
     on.click={if @is_held { hand.put_back() } else { gestures.pick_up(end) }}
   >
     "{words.tank_name(spot.tank)}{spot.notch}"

@@ -5,9 +5,10 @@ import json { Json }
 import extra/undo { History }
 import ./effects
 import ./rules/codes
-import ./rules/draft { Draft }
+import ./rules/draft { Draft, Edit }
 import ./rules/shop { Shop }
 import ./rules/step { Step }
+import ./words
 
 data KeptDraft { code: Text }
 KeptDraft is Json { is_saved = true }
@@ -44,7 +45,18 @@ fn keep(next: Draft) {
   @last_seen = Storage.get(:local, draft_key)
 }
 
-pub fn step_to(next: Draft) {
+pub fn change(asked: Edit) {
+  effects.clear()
+  next = draft().after(asked) catch flaw { return effects.refuse(words.why_no_edit(flaw)) }
+  step_to(next)
+}
+
+pub fn copy_from(start: Shop) {
+  effects.clear()
+  step_to(Draft.copy_of(start))
+}
+
+fn step_to(next: Draft) {
   if next == draft() { return }
   @history.record(draft())
   keep(next)

@@ -2,9 +2,9 @@
 import widgets/dialog
 import ./effects
 import ./hand
-import ./play
 import ./rules/built { BuiltShop, max_name_length, name_from }
 import ./rules/trial { Attempt }
+import ./screens
 
 pub view FinishButton(attempt: Attempt) {
   var is_naming = false
@@ -29,7 +29,7 @@ view NameDialog(attempt: Attempt, on.close) {
   live name = name_from(@typed)
 
   fn finish() {
-    if @name is some(name) and BuiltShop.of(name, attempt) is some(shop) { play.finish(shop) }
+    if @name is some(name) and BuiltShop.of(name, attempt) is some(shop) { screens.finish(shop) }
   }
 
   <dialog.Dialog aria-label="Name your shop" on.close={on.close()}>

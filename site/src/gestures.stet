@@ -2,37 +2,24 @@
 // keys.
 import ./effects
 import ./hand { Press }
-import ./mode
-import ./play
-import ./rules/flow { Forecast }
 import ./rules/hose { Spot, opposite }
 import ./rules/shop { End, Move }
 import ./scene/layout { Layout, Point }
+import ./shelves
 
 // A press that moves fewer pixels than this is a tap.
 const tap_slop = 7.0
 
-pub live forecast = if hand.move is some(aimed) { forecast_of(aimed) } else { none }
-
-// There's none in a draft, where no water runs, or for a move that a trial has no room for.
-fn forecast_of(aimed: Move) -> Forecast? {
-  match mode.current {
-    :building => none
-    :trying(trial) if trial.outcome_of(aimed) == :out_of_moves => none
-    else => flow.forecast(play.shop, aimed)
-  }
-}
-
 pub fn pick_up(end: End) {
-  if play.is_solved { return }
+  if shelves.is_solved { return }
 
   // Changing ends has no effects to clear, and mustn't drop a drag.
   if hand.grip is none { effects.clear() }
-  hand.hold(end, play.shop.spot(end))
+  hand.hold(end, shelves.shop.spot(end))
 }
 
 pub fn pick_up_next() {
-  ends = play.shop.ends()
+  ends = shelves.shop.ends()
   held = ends.find_where(end => end == hand.grip?.end) else -1
   pick_up(ends[(held + 1) % ends.size])
 }
@@ -40,9 +27,9 @@ pub fn pick_up_next() {
 // Carries the held end to the next tank in a direction, passing over the one with its other end.
 pub fn carry(step: Int) {
   Move { end, to } = move_for_keys() else return
-  taken = play.shop.hoses[end.hose].spot(opposite(end.side)).tank
+  taken = shelves.shop.hoses[end.hose].spot(opposite(end.side)).tank
   next = if to.tank + step == taken { taken + step } else { to.tank + step }
-  if 0 <= next < play.shop.tanks.size { aim_within(next, to.notch) }
+  if 0 <= next < shelves.shop.tanks.size { aim_within(next, to.notch) }
 }
 
 pub fn raise(notches: Int) {
@@ -52,16 +39,16 @@ pub fn raise(notches: Int) {
 // If the held end is in the air, the arrow keys go on from where it was picked up.
 fn move_for_keys() -> Move? {
   end = (try hand.grip).end
-  hand.move else Move { end, to: play.shop.spot(end) }
+  hand.move else Move { end, to: shelves.shop.spot(end) }
 }
 
 fn aim_within(tank: Size, notch: Int) {
-  spot = Spot { tank, notch: notch.clamp(0, play.shop.tanks[tank].height - 1) }
+  spot = Spot { tank, notch: notch.clamp(0, shelves.shop.tanks[tank].height - 1) }
   hand.aim_at(:spot(spot))
 }
 
 pub fn let_go() {
-  if hand.move is some(move) { play.make(move) }
+  if hand.move is some(move) { shelves.make(move) }
   hand.put_back()
 }
 
@@ -71,7 +58,7 @@ pub fn pointer_down(event: PointerEvent, layout: Layout) {
   was_holding = hand.grip is not none
   if was_holding {
     aim_at(origin, layout)
-  } else if layout.end_at(play.shop, origin) is some(end) {
+  } else if layout.end_at(shelves.shop, origin) is some(end) {
     pick_up(end)
   }
 
@@ -107,6 +94,6 @@ fn is_second_pointer(event: PointerEvent) -> Bool {
 
 fn aim_at(point: Point, layout: Layout) {
   if hand.grip is none { return }
-  spot = layout.spot_at(play.shop, point) else return hand.aim_at(:air(point))
+  spot = layout.spot_at(shelves.shop, point) else return hand.aim_at(:air(point))
   hand.aim_at(:spot(spot))
 }

@@ -2,36 +2,20 @@
 import icons { Icon }
 import widgets/dialog
 import ./choices
-import ./effects
-import ./mode
 import ./my_shops
 import ./play
 import ./rules/built { BuiltShop }
 import ./rules/catalog { Choice, ShopSize, job_count }
 import ./scores
+import ./screens
 import ./swapping { SwapDialog }
-import ./words
-
-fn pick(choice: Choice) {
-  if mode.current is not :playing { play.return_to_game() }
-  if choice.id() == play.choice.id() { play.rename_as(choice) } else { play.start(choice) }
-}
-
-fn open_swapped(earlier: BuiltShop, swapped: BuiltShop) {
-  // So it changes neither the draft nor any puzzle's stars or game.
-  claim before Storage.set(_, key, _) { key.starts_with("built/") }
-  claim never uses scores.record
-
-  pick(:built(swapped))
-  effects.announce(words.swap_done(my_shops.replace_with(:built(earlier), :built(swapped))))
-}
 
 pub view Picker(on.close) {
   var daily = choices.shop_of_the_day()
   var swapping_in: BuiltShop? = none
 
   fn choose(choice: Choice) {
-    pick(choice)
+    screens.pick(choice)
     on.close()
   }
 
@@ -61,7 +45,7 @@ pub view Picker(on.close) {
       class="plain tile"
       aria-label="Workshop"
       on.click={
-        play.build()
+        screens.open_workshop()
         on.close()
       }
     >
@@ -75,7 +59,7 @@ pub view Picker(on.close) {
     <SwapDialog
       shop={shop}
       on.swap={
-        open_swapped(shop, value)
+        screens.open_swapped(shop, value)
         on.close()
       }
       on.close={@swapping_in = none}
@@ -141,7 +125,7 @@ pub view WinCard() {
         if moves == par { "It can't be done in fewer." } else { "It can be done in {par}." }
       </p>
     </div>
-    <button class="primary" autofocus on.click={play.start(choices.after(play.choice))}>
+    <button class="primary" autofocus on.click={play.open(choices.after(play.choice))}>
       if play.choice.next_job() is none { "Another shop" } else { "Next job" }
     </button>
   </section>

@@ -8,11 +8,12 @@ import ./play
 import ./rules/shop { End }
 import ./scene/layout { Layout, Point }
 import ./scene/picture { Picture }
+import ./shelves
 import ./words
 import ./workshop
 
 var size = (960.0, 540.0)
-live layout = Layout(play.shop, @size.0, @size.1)
+live layout = Layout(shelves.shop, @size.0, @size.1)
 
 pub view Stage(children: view()) {
   var is_over_end = false
@@ -21,11 +22,11 @@ pub view Stage(children: view()) {
     <canvas
       role="img"
       aria-label="Shelves of aquariums, joined by hoses"
-      class.can-grab={@is_over_end and not play.is_solved}
+      class.can-grab={@is_over_end and not shelves.is_solved}
       class.holding={hand.grip is not none}
       on.pointerdown={gestures.pointer_down(event, @layout)}
       on.pointermove={
-        @is_over_end = @layout.end_at(play.shop, Point { x: event.x, y: event.y }) is not none
+        @is_over_end = @layout.end_at(shelves.shop, Point { x: event.x, y: event.y }) is not none
         gestures.pointer_move(event, @layout)
       }
       on.pointerup={gestures.pointer_up(event)}
@@ -33,16 +34,16 @@ pub view Stage(children: view()) {
       on.mount={await animate(element)}
     ></canvas>
     <ul aria-label="Tanks">
-      for index in 0..play.shown.tanks.size { <TankLabel index={index}/> }
+      for index in 0..shelves.shown.tanks.size { <TankLabel index={index}/> }
     </ul>
     children()
   </div>
 }
 
 view TankLabel(index: Int) {
-  tank = play.shown.tanks.get(index) else return
+  tank = shelves.shown.tanks.get(index) else return
   rect = @layout.tanks[index]
-  marked = play.marks.map(marks => marks[index].cups)
+  marked = shelves.marks.map(marks => marks[index].cups)
   per_notch = tank.width.cups_per_notch
 
   <li
@@ -88,12 +89,12 @@ fn animate(canvas: HTMLCanvasElement) {
 fn picture_at(seconds: F64, mouths: Map<End, Point>) -> Picture {
   Picture {
     layout: @layout,
-    shop: play.shown,
+    shop: shelves.shown,
     playback: effects.playback,
     held: hand.grip?.end,
     suggested: play.suggested,
-    forecast: if effects.alarm is some(refusal) { :refused(refusal) } else { gestures.forecast },
-    marks: play.marks,
+    forecast: if effects.alarm is some(harm) { :refused(harm) } else { shelves.preview?.forecast },
+    marks: shelves.marks,
     mouths,
     seconds,
   }
@@ -102,7 +103,7 @@ fn picture_at(seconds: F64, mouths: Map<End, Point>) -> Picture {
 // Moves each hose's mouth part of the way to where it belongs.
 fn glide(edit mouths: Map<End, Point>, milliseconds: F64) {
   share = 1.0 - (-milliseconds / 45.0).exp()
-  for end in play.shop.ends() {
+  for end in shelves.shop.ends() {
     goal = resting_place(end)
     mouths[end] = (mouths.get(end) else goal).toward(goal, share)
   }
@@ -114,7 +115,7 @@ fn resting_place(end: End) -> Point {
       :spot(spot) => @layout.mouth(end.hose, spot)
       :air(point) => point
     }
-    else => @layout.mouth(end.hose, play.shop.spot(end))
+    else => @layout.mouth(end.hose, shelves.shop.spot(end))
   }
 }
 

@@ -8,6 +8,8 @@ import ./play
 import ./rules/draft { TankPlan }
 import ./rules/tank { Resident, Width }
 import ./scene/tubing { HoseColor }
+import ./screens
+import ./shelves
 import ./words { tank_name }
 
 // This fills the largest tank.
@@ -19,17 +21,17 @@ var chosen = Part.tank(0)
 
 // If the chosen tank has gone, the last one takes its place.
 pub live part: Part = match @chosen {
-  :tank(index) => :tank(min(index, play.shop.tanks.size - 1))
+  :tank(index) => :tank(min(index, shelves.shop.tanks.size - 1))
   :hoses => :hoses
 }
 
 fn add_tank() {
-  play.edit_draft(:add_tank)
-  @chosen = :tank(play.shop.tanks.size - 1)
+  drafts.change(:add_tank)
+  @chosen = :tank(shelves.shop.tanks.size - 1)
 }
 
 fn add_hose() {
-  play.edit_draft(:add_hose)
+  drafts.change(:add_hose)
   @chosen = :hoses
 }
 
@@ -41,7 +43,7 @@ pub view Workbench() {
     Window.focus_match("footer:has([role=tab]:focus) [role=tabpanel]", 0)
   }
 
-  parts = List.filled_by(play.shop.tanks.size, index => Part.tank(index)) + [Part.hoses]
+  parts = List.filled_by(shelves.shop.tanks.size, index => Part.tank(index)) + [Part.hoses]
 
   <div class="parts">
     <tabs.Tabs
@@ -64,7 +66,7 @@ pub view Workbench() {
   <tabs.Panel id="parts" class="part">
     match @part {
       :tank(index) => <TankFields index={index}/>
-      :hoses => for index in 0..play.shop.hoses.size { <HoseFields index={index}/> }
+      :hoses => for index in 0..shelves.shop.hoses.size { <HoseFields index={index}/> }
     }
   </tabs.Panel>
 }
@@ -77,7 +79,7 @@ view TankFields(index: Size) {
     "Shelf"
     <select
       value={tank.shelf}
-      on.change={play.edit_draft(:change_tank(index, TankPlan { ..tank, shelf: value }))}
+      on.change={drafts.change(:change_tank(index, TankPlan { ..tank, shelf: value }))}
     >
       for notches in 0..=6 { <option value={notches}>{notches}</option> }
     </select>
@@ -86,7 +88,7 @@ view TankFields(index: Size) {
     "Height"
     <select
       value={tank.height}
-      on.change={play.edit_draft(:change_tank(index, TankPlan { ..tank, height: value }))}
+      on.change={drafts.change(:change_tank(index, TankPlan { ..tank, height: value }))}
     >
       for notches in 3..=5 { <option value={notches}>{notches}</option> }
     </select>
@@ -95,7 +97,7 @@ view TankFields(index: Size) {
     "Per notch"
     <select
       value={tank.width}
-      on.change={play.edit_draft(:change_tank(index, TankPlan { ..tank, width: value }))}
+      on.change={drafts.change(:change_tank(index, TankPlan { ..tank, width: value }))}
     >
       for width in Width.all {
         <option value={width.name}>{width.cups_per_notch}</option>
@@ -106,7 +108,7 @@ view TankFields(index: Size) {
     "Cups"
     <select
       value={tank.cups}
-      on.change={play.edit_draft(:change_tank(index, TankPlan { ..tank, cups: value }))}
+      on.change={drafts.change(:change_tank(index, TankPlan { ..tank, cups: value }))}
     >
       for cups in 0..=most_cups { <option value={cups}>{cups}</option> }
     </select>
@@ -115,7 +117,7 @@ view TankFields(index: Size) {
     "Resident"
     <select
       value={tank.resident}
-      on.change={play.edit_draft(:change_tank(index, TankPlan { ..tank, resident: value }))}
+      on.change={drafts.change(:change_tank(index, TankPlan { ..tank, resident: value }))}
     >
       for resident in Resident.all { <option value={resident.name}>{resident.name}</option> }
     </select>
@@ -123,7 +125,7 @@ view TankFields(index: Size) {
   <button
     class="ghost icon"
     aria-label="Remove tank {tank_name(index)}"
-    on.click={play.edit_draft(:remove_tank(index))}
+    on.click={drafts.change(:remove_tank(index))}
   >
     <Icon name={icons.trash_2}/>
   </button>
@@ -135,7 +137,7 @@ view HoseFields(index: Size) {
     <button
       class="ghost"
       aria-label="Remove the {HoseColor.all[index].name} hose"
-      on.click={play.edit_draft(:remove_hose(index))}
+      on.click={drafts.change(:remove_hose(index))}
     >
       "Remove"
     </button>
@@ -143,6 +145,8 @@ view HoseFields(index: Size) {
 }
 
 pub view DraftTools() {
-  <button class="ghost draft-tool" on.click={play.copy_to_draft()}>"Copy the open puzzle"</button>
-  <button class="primary draft-tool" on.click={play.try_draft()}>"Try it"</button>
+  <button class="ghost draft-tool" on.click={drafts.copy_from(play.game.puzzle.start)}>
+    "Copy the open puzzle"
+  </button>
+  <button class="primary draft-tool" on.click={screens.try_draft()}>"Try it"</button>
 }
