@@ -42,9 +42,6 @@ h1 {
 .score dt { color: #7fc9cf; font-size: 0.7rem; letter-spacing: 0.08em; text-transform: uppercase }
 .score dd { margin: 0; color: #fff3d1; font-size: 1.4rem; font-weight: 700; line-height: 1.15 }
 
-[role="tablist"] { flex: 1; gap: 0 }
-[role="tab"] { flex: auto; justify-content: center; min-width: 24px; padding-inline: 0 }
-
 dialog { width: 38rem; border: 1px solid #ffffff26; background: #0e2930 }
 h3 { color: #fff3d1 }
 
@@ -61,9 +58,8 @@ h3 { color: #fff3d1 }
 
 /* A touch screen gets larger controls, for which the smallest windows have no room. */
 @media (pointer: coarse) and ((max-width: 380px) or (max-height: 560px)) {
-  main :is(nav, .tools, .parts, [role="tablist"]) > button { font-size: 0.875rem }
-  main :is(nav, .tools, .parts, [role="tablist"]) > button,
-  main select { height: 34px; min-height: 0 }
+  main :is(nav, .tools) > button { font-size: 0.875rem }
+  main :is(nav, .tools) > button, main select { height: 34px; min-height: 0 }
 }
 
 /* On a phone that's on its side, the header has just one short row. */
@@ -72,10 +68,6 @@ h3 { color: #fff3d1 }
   main > header h2, .score dd { font-size: 1rem }
   main > header nav { flex-basis: auto }
   h1 { display: none }
-
-  /* The Workshop's controls go beside the shelves. */
-  main.building { grid-template: auto 1fr / minmax(0, 1fr) 312px }
-  main.building > header { grid-column: 1 / -1 }
 }
 
 @media (forced-colors: active) {

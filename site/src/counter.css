@@ -27,44 +27,11 @@ footer {
 .tools { display: flex; gap: 2px }
 .hoses { display: flex; gap: 18px }
 
-/* Each hose is shown as a short length of itself, with a button at each end. */
-.hose { display: flex; align-items: center }
-
-.hose button {
-  display: grid;
-  place-items: center;
-  width: 38px;
-  height: 38px;
-  min-height: 0;
-  padding: 0;
-  border: 2px solid;
-  border-radius: 50%;
-  color: inherit;
-  font-size: 0.85rem;
-  font-weight: 700;
-}
-
-.hose button[aria-pressed="true"] { border-color: white; background: white; color: #08181d }
-
-.hose small {
-  width: 48px;
-  margin-inline: -1px;
-  border-block: 2px solid;
-  color: inherit;
-  font-size: 0.7rem;
-  line-height: 1.3;
-  text-align: center;
-}
-
-.hose .filled { background: #7fe6ff; -webkit-text-fill-color: #08181d }
-
 @media (max-width: 900px) {
   footer { justify-content: center; padding-inline: 8px }
   .message { height: 2.6em; font-size: 0.92rem }
-  .tools button { padding-inline: 7px }
+  .tool { padding-inline: 7px }
   .hoses { gap: 8px }
-  .hose button { width: 34px; height: 34px }
-  .hose small { width: 32px }
 }
 
 @media (max-width: 420px) {
@@ -78,16 +45,4 @@ footer {
 /* Without their icons, the tools fit beside three hoses. */
 @media (max-height: 480px) and (max-width: 640px) {
   .tool-icon { display: none }
-}
-
-/* The Workshop has more controls, so it packs them closer. */
-footer.building { justify-content: center }
-
-@media (max-width: 900px), (max-height: 480px) {
-  footer.building { align-content: space-evenly; gap: 4px; padding: 2px 4px }
-  .building .message { height: 2.6em; font-size: 0.92rem }
-  .building .tools button { padding-inline: 7px }
-  .building .tool-icon { display: none }
-  .building .hose button { width: 34px; height: 34px }
-  .building .hose small { width: 28px }
 }

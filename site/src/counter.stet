@@ -3,15 +3,12 @@ import icons { Icon }
 import ./commands { Command }
 import ./effects
 import ./finishing { FinishButton }
-import ./gestures
 import ./hand
 import ./hints
+import ./hose_buttons { HoseButtons }
 import ./mode
 import ./play
 import ./rules/game { hint_depth }
-import ./rules/hose { Spot }
-import ./rules/shop { End }
-import ./scene/tubing { HoseColor }
 import ./shelves
 import ./words { Message }
 import ./workshop { DraftTools, Workbench }
@@ -57,7 +54,7 @@ fn game_message() -> Message {
 }
 
 pub view Counter() {
-  <footer class.building={mode.current is :building}>
+  <footer>
     <p class="message tone-{@message.tone.name}" role="status"><span>{@message.text}</span></p>
     if mode.current is :building {
       <Workbench/>
@@ -86,37 +83,10 @@ pub view Counter() {
 
 view Tool(command: Command, icon: icons.Drawing) {
   <button
-    class="ghost"
+    class="ghost tool"
     disabled={not commands.is_available(command)}
     on.click={commands.run(command)}
   >
     <Icon name={icon} class="tool-icon"/>{command.label}
-  </button>
-}
-
-pub view HoseButtons(index: Size) {
-  hose = shelves.shown.hoses.get(index) else return
-  color = HoseColor.all[index]
-
-  <div class="hose" role="group" aria-label="{color.label} hose" style.color={color.paint}>
-    <EndButton end={End { hose: index, side: :first }} spot={hose.first}/>
-    <small class.filled={hose.is_filled}>
-      if hose.is_filled { "filled" } else { "dry" }
-    </small>
-    <EndButton end={End { hose: index, side: :second }} spot={hose.second}/>
-  </div>
-}
-
-view EndButton(end: End, spot: Spot) {
-  live is_held = hand.grip?.end == end
-
-  <button
-    class="plain"
-    aria-label="{HoseColor.all[end.hose].label} end in {words.spot_name(spot)}"
-    aria-pressed={@is_held}
-    disabled={shelves.is_solved}
-    on.click={if @is_held { hand.put_back() } else { gestures.pick_up(end) }}
-  >
-    "{words.tank_name(spot.tank)}{spot.notch}"
   </button>
 }

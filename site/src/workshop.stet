@@ -1,9 +1,9 @@
 // The controls that edit the draft. Its hose ends are moved by hand, as they are in a game.
 import icons { Icon }
 import widgets/tabs
-import ./counter { HoseButtons }
 import ./drafts
 import ./hand
+import ./hose_buttons { HoseButtons }
 import ./play
 import ./rules/draft { TankPlan }
 import ./rules/tank { Resident, Width }
