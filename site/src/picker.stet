@@ -1,4 +1,4 @@
-// The dialog for choosing a puzzle, and the card that follows a solved one.
+// The dialog for choosing a puzzle.
 import icons { Icon }
 import widgets/dialog
 import ./choices
@@ -8,6 +8,7 @@ import ./rules/built { BuiltShop }
 import ./rules/catalog { Choice, ShopSize, job_count }
 import ./scores
 import ./screens
+import ./stars { StarRow }
 import ./swapping { SwapDialog }
 
 pub view Picker(on.close) {
@@ -80,7 +81,7 @@ view MyShops(on.choose: Choice, on.swap: BuiltShop) {
       <li>
         <Tile choice={shop} on.click={on.choose(shop)}/>
         <button
-          class="ghost swap"
+          class="ghost swap-button"
           aria-label="Swap a fish in {shop.title()}"
           on.click={if shop is :built(built) { on.swap(built) }}
         >
@@ -103,30 +104,4 @@ view Tile(choice: Choice, on.click) {
     {choice.title()}
     <StarRow count={scores.stars_for(choice)}/>
   </button>
-}
-
-view StarRow(count: Int) {
-  <span class="stars" role="img" aria-label="{count} of 3 stars">
-    for star in 1..=3 {
-      <Icon name={icons.star} class={if star <= count { "earned" } else { "unearned" }}/>
-    }
-  </span>
-}
-
-pub view WinCard() {
-  moves = play.game.now.moves
-  par = play.game.puzzle.par()
-
-  <section class="win" aria-label="Solved">
-    <StarRow count={play.game.stars()}/>
-    <div>
-      <h3>"Solved in {moves.with_noun("move", "moves")}"</h3>
-      <p>
-        if moves == par { "It can't be done in fewer." } else { "It can be done in {par}." }
-      </p>
-    </div>
-    <button class="primary" autofocus on.click={play.open(choices.after(play.choice))}>
-      if play.choice.next_job() is none { "Another shop" } else { "Next job" }
-    </button>
-  </section>
 }

@@ -37,7 +37,7 @@ ul { margin: 0; padding: 0; list-style: none }
 .cups em { color: #8f5c00; font-style: normal }
 .met { background: #b5f5c9 }
 .met em { color: #0d6b33 }
-.chosen { background: #ffd84d }
+.chosen { background: var(--mark-color) }
 
 @media (max-width: 640px) {
   .tank { min-width: 46px; padding: 3px 4px; font-size: 12px }
