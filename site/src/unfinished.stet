@@ -27,13 +27,13 @@ pub fn open(choice: Choice) -> Game {
   claim never uses Storage.set
 
   kept = json.try_decode<KeptGame>(text_at(key_of(choice))) else return Game(choice.puzzle())
-  Game.resume(choice.puzzle(), choice.swap_turned_ends(kept.moves))
+  Game.resume(choice.puzzle(), choice.flip_turned_ends(kept.moves))
 }
 
 // If the browser won't save, play goes on, and the next change tries again.
 pub fn keep(choice: Choice, game: Game) {
   key = key_of(choice)
-  moves = choice.swap_turned_ends(game.moves_to_keep())
+  moves = choice.flip_turned_ends(game.moves_to_keep())
   if moves.is_empty() { return forget(key) }
   if Storage.set(:local, key, json.encode(KeptGame { moves })) { make_room_for(key) }
 }

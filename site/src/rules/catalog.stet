@@ -162,7 +162,7 @@ pub fn Choice.id(self) -> Text {
 
 // A built shop's game is kept as if each hose began left to right, as it does in the id. This turns
 // the moves that were made into those that are kept, and back again.
-pub fn Choice.swap_turned_ends(self, take moves: List<Move>) -> List<Move> {
+pub fn Choice.flip_turned_ends(self, take moves: List<Move>) -> List<Move> {
   :built(shop) = self else return moves
   hoses = shop.attempt.start.shop.hoses
   for edit move in moves {

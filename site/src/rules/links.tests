@@ -45,7 +45,7 @@ test "every job is the puzzle that it was" {
   ]
 }
 
-// A change to how drafts are judged may only affect a few seeds, so this tries many.
+// A change to how candidates are judged may only affect a few seeds, so this tries many.
 test "random shops of each size are the puzzles that they were" {
   set_time_limit(120s)
   expect digest(List.filled_by(40, i => "small-{i * 25_641}")) == "9816b7bf8898"

@@ -54,39 +54,43 @@ pub fn Puzzle.solved_by(start: Shop, marks: [Tank], moves: [Move]) -> Puzzle {
 }
 
 // A puzzle whose solution may not be the shortest.
-type Draft { start: Shop, marks: List<Tank>, solution: List<Move>, has_chain: Bool }
+type Candidate { start: Shop, marks: List<Tank>, solution: List<Move>, has_chain: Bool }
   claim solves(state_of(@start), @marks, @solution)
   claim every hose in @start.hoses { not hose.is_filled and is_below_rims(hose, @start.tanks) }
 
-const max_drafts = 2000
+const max_candidates = 2000
 const moves_compared = 12
 
 pub fn generate(recipe: Recipe, seed: Int) -> Puzzle {
   var rng = random.new(seed)
-  for _ in 0..max_drafts {
-    draft = make_draft(edit rng, recipe)
-    if fits(draft, recipe) and shortcut(draft) is none {
-      return Puzzle { start: draft.start, marks: draft.marks, solution: draft.solution }
+  for _ in 0..max_candidates {
+    candidate = make_candidate(edit rng, recipe)
+    if fits(candidate, recipe) and shortcut(candidate) is none {
+      return Puzzle { start: candidate.start, marks: candidate.marks, solution: candidate.solution }
     }
   }
 
   // A recipe that asks too much gets an easier puzzle, with an honest par.
-  draft = make_draft(edit rng, recipe)
-  Puzzle { start: draft.start, marks: draft.marks, solution: shortcut(draft) else draft.solution }
+  candidate = make_candidate(edit rng, recipe)
+  Puzzle {
+    start: candidate.start,
+    marks: candidate.marks,
+    solution: shortcut(candidate) else candidate.solution,
+  }
 }
 
 // Every tank has to change, and a shop with several hoses has to show off a chain.
-fn fits(draft: Draft, recipe: Recipe) -> Bool {
-  draft.solution.size == recipe.par
-    and tanks_changed(draft.start.tanks, draft.marks) == recipe.tanks
-    and (draft.has_chain or recipe.hoses == 1)
+fn fits(candidate: Candidate, recipe: Recipe) -> Bool {
+  candidate.solution.size == recipe.par
+    and tanks_changed(candidate.start.tanks, candidate.marks) == recipe.tanks
+    and (candidate.has_chain or recipe.hoses == 1)
 }
 
-fn shortcut(draft: Draft) -> List<Move>? {
-  solver.shortest(draft.start, draft.marks, draft.solution.size - 1)
+fn shortcut(candidate: Candidate) -> List<Move>? {
+  solver.shortest(candidate.start, candidate.marks, candidate.solution.size - 1)
 }
 
-fn make_draft(edit rng: Rng, recipe: Recipe) -> Draft {
+fn make_candidate(edit rng: Rng, recipe: Recipe) -> Candidate {
   start = arrange(edit rng, recipe.tanks, recipe.hoses)
   var shop = copy start
   var solution = List<Move>(), has_chain = false
@@ -101,7 +105,7 @@ fn make_draft(edit rng: Rng, recipe: Recipe) -> Draft {
     shop = next
   }
 
-  Draft { start, marks: shop.tanks, solution, has_chain }
+  Candidate { start, marks: shop.tanks, solution, has_chain }
 }
 
 // Of a few random moves, picks the one that changes the most tanks.

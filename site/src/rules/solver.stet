@@ -3,7 +3,7 @@ import ./flow
 import ./hose { Spot, opposite }
 import ./reach { has_each_way_on, leads_on, promising_moves }
 import ./rulebook { state_of }
-import ./shop { Move, Shop, has_only_sunk }
+import ./shop { Move, Shop }
 import ./solution { after_all, can_solve, is_shortest, spare_moves_do_no_harm, too_low_for_good }
 import ./tank { Tank, water_above }
 
@@ -24,13 +24,8 @@ pub fn has_sunk_too_far(shop: Shop, marks: [Tank]) -> Bool {
   false
 }
 
-// The page never tells someone to give up on a shop that they could still solve.
-pub proof fn sunk_for_good(shop: Shop, later: Shop, marks: [Tank]) {
-  require has_sunk_too_far(shop, marks) and has_only_sunk(shop, later)
-  claim has_sunk_too_far(later, marks) and not meets_marks(later, marks)
-}
-
-// That holds however many moves they go on to make.
+// The page never tells someone to give up on a shop that they could still solve, in any number of
+// moves.
 pub proof fn lost_for_good(shop: Shop, marks: [Tank], moves: Int) {
   claim if has_sunk_too_far(shop, marks) { not can_solve(state_of(shop), marks, moves) }
 

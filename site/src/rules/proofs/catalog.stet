@@ -12,6 +12,6 @@ pub proof fn ids_tell_puzzles_apart(one: Choice, other: Choice) {
   if one is :built(a) and other is :built(b) { codes.names_the_puzzle(a, b) }
 }
 
-pub proof fn ends_swap_back(choice: Choice, moves: List<Move>) {
-  claim choice.swap_turned_ends(choice.swap_turned_ends(moves)) == moves
+pub proof fn ends_flip_back(choice: Choice, moves: List<Move>) {
+  claim choice.flip_turned_ends(choice.flip_turned_ends(moves)) == moves
 }
