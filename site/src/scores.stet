@@ -13,7 +13,9 @@ UncheckedScores is Json
 
 live saved = storage.slot("scores", Scores {}, from_text: read_scores)
 
-// A damaged score is left out first, so that it costs no other.
+// Decoding the text as it stands would lose every score to one that's damaged, so the damaged ones
+// are left out first. The rest are written out and decoded, and not just put in a Map, because Stet
+// has to see Scores read from JSON to check that later versions can read what's saved (saved/).
 fn read_scores(text: Str) -> Scores? {
   unchecked = (try json.try_decode<UncheckedScores>(text)).stars else return Scores {}
   var scores = members_named_once(unchecked) catch _ { return none }
