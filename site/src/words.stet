@@ -1,6 +1,6 @@
 // What the page calls things, and what it says about them.
 import ./rules/built { BuiltShop }
-import ./rules/draft { Draft, Flaw }
+import ./rules/draft { Draft, Flaw, max_hoses, max_tanks, min_hoses, min_tanks }
 import ./rules/flow { Forecast }
 import ./rules/hose { Spot }
 import ./rules/shop { Move, Refusal, Shop }
@@ -37,8 +37,8 @@ fn harm(refusal: Refusal, shop: Shop) -> Text {
 // The same for an edit of the draft.
 fn flaw_harm(flaw: Flaw) -> Text {
   match flaw {
-    :tank_count => "break the limit of 2 to 5 tanks"
-    :hose_count => "break the limit of 1 to 3 hoses"
+    :tank_count => "break the limit of {min_tanks} to {max_tanks} tanks"
+    :hose_count => "break the limit of {min_hoses} to {max_hoses} hoses"
     :strands(tank, resident) => "strand the {resident.name} in tank {tank_name(tank)}"
     :spills(tank) => "spill the water in tank {tank_name(tank)}"
     :same_tank => "put both ends of a hose in one tank"
@@ -113,7 +113,7 @@ pub fn why_no_swap(shop: BuiltShop, swap: Swap, obstacle: Obstacle) -> Text {
   attempt = shop.attempt
   tank = attempt.start.shop.tanks[swap.tank]
   (fish, place) = (swap.resident.name, "tank {tank_name(swap.tank)}")
-  least = swap.resident.depth_needed * tank.width.cups_per_notch
+  least = swap.resident.cups_needed(tank.width)
   need = "The {fish} would need {least.with_noun("cup", "cups")}"
   match obstacle {
     :shallow_start => "{need}, and {place} starts with {tank.cups}."

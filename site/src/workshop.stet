@@ -5,15 +5,12 @@ import ./drafts
 import ./hand
 import ./hose_buttons { HoseButtons }
 import ./play
-import ./rules/draft { TankPlan }
+import ./rules/draft { TankPlan, max_cups, max_height, max_shelf, min_height }
 import ./rules/tank { Resident, Width }
 import ./scene/tubing { HoseColor }
 import ./screens
 import ./shelves
 import ./words { tank_name }
-
-// This fills the largest tank.
-const most_cups = 15
 
 pub type Part = tank(Size) | hoses
 
@@ -81,7 +78,7 @@ view TankFields(index: Size) {
       value={tank.shelf}
       on.change={drafts.change(:change_tank(index, TankPlan { ..tank, shelf: value }))}
     >
-      for notches in 0..=6 { <option value={notches}>{notches}</option> }
+      for notches in 0..=max_shelf { <option value={notches}>{notches}</option> }
     </select>
   </label>
   <label>
@@ -90,7 +87,7 @@ view TankFields(index: Size) {
       value={tank.height}
       on.change={drafts.change(:change_tank(index, TankPlan { ..tank, height: value }))}
     >
-      for notches in 3..=5 { <option value={notches}>{notches}</option> }
+      for notches in min_height..=max_height { <option value={notches}>{notches}</option> }
     </select>
   </label>
   <label>
@@ -110,7 +107,7 @@ view TankFields(index: Size) {
       value={tank.cups}
       on.change={drafts.change(:change_tank(index, TankPlan { ..tank, cups: value }))}
     >
-      for cups in 0..=most_cups { <option value={cups}>{cups}</option> }
+      for cups in 0..=max_cups { <option value={cups}>{cups}</option> }
     </select>
   </label>
   <label>

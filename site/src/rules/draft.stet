@@ -4,8 +4,20 @@ import ./rulebook { is_below_rims }
 import ./shop { Move, Shop }
 import ./tank { Cups, Resident, Tank, Width }
 
-pub type Shelf = Int where 0 <= it <= 6
-pub type Height = Int where 3 <= it <= 5
+// The Workshop's limits. The claims below state them again, so that one slip can't change both.
+pub const min_tanks = 2
+pub const max_tanks = 5
+pub const min_hoses = 1
+pub const max_hoses = 3
+pub const max_shelf = 6
+pub const min_height = 3
+pub const max_height = 5
+
+// This fills the largest tank.
+pub const max_cups = max_height * Width.wide.cups_per_notch
+
+pub type Shelf = Int where 0 <= it <= max_shelf
+pub type Height = Int where min_height <= it <= max_height
 
 // A tank as the builder asks for it, which may not be safe.
 pub data TankPlan { shelf: Shelf, height: Height, width: Width, resident: Resident, cups: Cups }
@@ -64,8 +76,8 @@ pub fn Draft.new(plan: Plan) -> Draft {
   claim succeeds == plan.is_sound()
   claim if succeeds { result.plan() == plan }
 
-  if not (2 <= plan.tanks.size <= 5) { fail Flaw.tank_count }
-  if not (1 <= plan.hoses.size <= 3) { fail Flaw.hose_count }
+  if not (min_tanks <= plan.tanks.size <= max_tanks) { fail Flaw.tank_count }
+  if not (min_hoses <= plan.hoses.size <= max_hoses) { fail Flaw.hose_count }
 
   var tanks = List<Tank>()
   for index, asked in plan.tanks {
@@ -126,7 +138,7 @@ pub fn Draft.after(self, change: Edit) -> Draft {
 
 fn Plan.remove_tank(edit self, removed: Size) {
   // With two tanks, moving the hoses wouldn't help, so that isn't given as the reason.
-  if @tanks.size <= 2 { fail Flaw.tank_count }
+  if @tanks.size <= min_tanks { fail Flaw.tank_count }
   for index, hose in @hoses {
     if hose.first.tank == removed or hose.second.tank == removed { fail Flaw.missing_tank(index) }
   }

@@ -26,6 +26,8 @@ pub table Resident | depth_needed: Int {
   angelfish        | 3
 }
 
+pub fn Resident.cups_needed(self, width: Width) -> Int { @depth_needed * width.cups_per_notch }
+
 pub type Tank {
   pub readonly shelf: Notches,
   pub readonly height: Notches,
@@ -45,8 +47,7 @@ pub fn Tank.of(
   resident: Resident,
   cups: Int,
 ) -> Tank? {
-  per_notch = width.cups_per_notch
-  if cups < resident.depth_needed * per_notch or cups > height * per_notch { return none }
+  if cups < resident.cups_needed(width) or cups > height * width.cups_per_notch { return none }
   Tank { shelf, height, width, resident, cups }
 }
 
@@ -64,7 +65,7 @@ pub fn Tank.is_full(self) -> Bool {
 pub fn Tank.can_spare_a_cup(self) -> Bool {
   claim result == (@surface() - @width.sixths_per_cup >= @elevation(@resident.depth_needed))
 
-  @cups > @resident.depth_needed * @width.cups_per_notch
+  @cups > @resident.cups_needed(@width)
 }
 
 pub fn Tank.add_cup(edit self) {
